@@ -1,0 +1,50 @@
+// Says on which days a court is open.
+
+pub module
+
+import time { Date }
+
+pub table Weekday | title: Str {
+  monday          | "Monday"
+  tuesday         | "Tuesday"
+  wednesday       | "Wednesday"
+  thursday        | "Thursday"
+  friday          | "Friday"
+  saturday        | "Saturday"
+  sunday          | "Sunday"
+}
+
+pub fn weekday_of(date: Date) -> Weekday { Weekday.all[date.weekday() - 1] }
+
+// The holidays are complete from `first` to `last`, and nothing is known of other days.
+pub data Calendar {
+  first: Date,
+  last: Date,
+  closed_weekdays: List<Weekday> = [:saturday, :sunday],
+  holidays: Map<Date, Text> = Map(),
+}
+
+// A day when the court is closed. If it isn't a holiday, the court closes on that day every week.
+pub data ClosedDay { date: Date, holiday: Text? }
+
+pub type Status = open | closed(ClosedDay) | not_covered
+
+pub fn Calendar.covers(self, date: Date) -> Bool { @first <= date <= @last }
+
+pub fn Calendar.status(self, date: Date) -> Status {
+  claim (result is :open) == @is_open(date)
+  claim (result is :not_covered) == not @covers(date)
+  claim if result is :closed(day) { day.date == date and day.holiday == @holidays.get(date) }
+
+  if not @covers(date) { return :not_covered }
+  if @holidays.get(date) is some(name) { return :closed(ClosedDay { date, holiday: name }) }
+  if @closed_weekdays.has(weekday_of(date)) { return :closed(ClosedDay { date, holiday: none }) }
+  :open
+}
+
+// What every claim means by an open day.
+pub spec fn Calendar.is_open(self, date: Date) -> Bool {
+  @first <= date <= @last
+    and not @holidays.has(date)
+    and every closed in @closed_weekdays { Int(closed) + 1 != date.weekday() }
+}
