@@ -1,0 +1,127 @@
+// The single moves that a count is made of: counting a period, and rolling to an open day.
+
+pub module
+
+import time { Date }
+import ./calendar { Calendar, ClosedDay }
+
+pub table Direction | sign: Int {
+  forward           | 1
+  backward          | -1
+}
+
+pub type Unit = calendar_days | court_days | months
+pub data Period { amount: Size, unit: Unit }
+
+// `skipped` has the closed days that the move passed over and didn't count, in the order passed.
+pub data Move { from: Date, to: Date, skipped: List<ClosedDay> = [] }
+
+// Moves to the nearest open day in this direction, which may be `from` itself. Returns none if the
+// calendar ends first.
+pub fn roll(calendar: Calendar, from: Date, direction: Direction) -> Move? {
+  claim if result is some(move) { move.from == from and is_roll(calendar, move, direction) }
+
+  var day = from, skipped = List<ClosedDay>()
+  loop {
+    invariant distance(from, day, direction) == skipped.size
+    invariant every days in 0..skipped.size { not calendar.is_open(shifted(from, days, direction)) }
+
+    match calendar.status(day) {
+      :open => return Move { from, to: day, skipped }
+      :closed(closed) => skipped.push(closed)
+      :not_covered => return none
+    }
+
+    day = try day.plus_days(direction.sign)
+  }
+}
+
+// Counts a period, leaving out `from` itself. The move may end on a closed day. Returns none if it
+// needs a day that the calendar doesn't cover, or a date outside the years 0 to 9999.
+pub fn advance(calendar: Calendar, from: Date, period: Period, direction: Direction) -> Move? {
+  claim if result is some(move) {
+    move.from == from and spans(calendar, move, period, direction)
+  }
+
+  match period.unit {
+    :calendar_days => Move { from, to: try from.plus_days(period.amount * direction.sign) }
+    :months => Move { from, to: try from.plus_months(period.amount * direction.sign) }
+    :court_days => count_court_days(calendar, from, period.amount, direction)
+  }
+}
+
+fn count_court_days(calendar: Calendar, from: Date, amount: Size, direction: Direction) -> Move? {
+  claim if result is some(move) {
+    move.from == from and spans_court_days(calendar, move, amount, direction)
+  }
+
+  var day = from, counted = 0, skipped = List<ClosedDay>()
+  while counted < amount {
+    invariant 0 <= counted <= amount and distance(from, day, direction) == counted + skipped.size
+    invariant open_days(calendar, from, counted + skipped.size, direction) == counted
+    invariant if counted == amount {
+      if amount == 0 { day == from } else { calendar.is_open(day) }
+    }
+
+    day = try day.plus_days(direction.sign)
+    match calendar.status(day) {
+      :open => counted += 1
+      :closed(closed) => skipped.push(closed)
+      :not_covered => return none
+    }
+  }
+
+  Move { from, to: day, skipped }
+}
+
+// The days from one date to another in this direction, which is negative if it's the wrong way.
+pub spec fn distance(from: Date, to: Date, direction: Direction) -> Int {
+  match direction {
+    :forward => time.epoch_day(to) - time.epoch_day(from)
+    :backward => time.epoch_day(from) - time.epoch_day(to)
+  }
+}
+
+pub spec fn shifted(from: Date, days: Int, direction: Direction) -> Date {
+  time.date_of_epoch_day(time.epoch_day(from) + if direction is :forward { days } else { -days })
+}
+
+// How many of the next `days` days are open.
+pub spec fn open_days(calendar: Calendar, from: Date, days: Int, direction: Direction) -> Int {
+  if days <= 0 { return 0 }
+  is_open = calendar.is_open(shifted(from, days, direction))
+  open_days(calendar, from, days - 1, direction) + if is_open { 1 } else { 0 }
+}
+
+// The move ends on the first open day that it meets.
+pub spec fn is_roll(calendar: Calendar, move: Move, direction: Direction) -> Bool {
+  length = distance(move.from, move.to, direction)
+  length >= 0
+    and calendar.is_open(move.to)
+    and every days in 0..length { not calendar.is_open(shifted(move.from, days, direction)) }
+}
+
+// The move is exactly as long as the period.
+pub spec fn spans(calendar: Calendar, move: Move, period: Period, direction: Direction) -> Bool {
+  match period.unit {
+    :calendar_days => distance(move.from, move.to, direction) == period.amount
+    :court_days => spans_court_days(calendar, move, period.amount, direction)
+    :months => {
+      months = (move.to.year - move.from.year) * 12 + move.to.month - move.from.month
+      months == (if direction is :forward { period.amount } else { -period.amount })
+        and move.to.day == min(move.from.day, time.days_in_month(move.to.year, move.to.month))
+    }
+  }
+}
+
+spec fn spans_court_days(
+  calendar: Calendar,
+  move: Move,
+  amount: Int,
+  direction: Direction,
+) -> Bool {
+  length = distance(move.from, move.to, direction)
+  length >= amount
+    and open_days(calendar, move.from, length, direction) == amount
+    and if amount == 0 { move.to == move.from } else { calendar.is_open(move.to) }
+}
