@@ -24,7 +24,7 @@ pub fn roll(calendar: Calendar, from: Date, direction: Direction) -> Move? {
   var day = from, skipped = List<ClosedDay>()
   loop {
     invariant distance(from, day, direction) == skipped.size
-    invariant every days in 0..skipped.size { not calendar.is_open(shifted(from, days, direction)) }
+    invariant is_closed_until(calendar, from, day, direction)
 
     match calendar.status(day) {
       :open => return Move { from, to: day, skipped }
@@ -42,6 +42,8 @@ pub fn advance(calendar: Calendar, from: Date, period: Period, direction: Direct
   claim if result is some(move) {
     move.from == from and spans(calendar, move, period, direction)
   }
+
+  claim if result is some(move) { distance(from, move.to, direction) >= least_days(period) }
 
   match period.unit {
     :calendar_days => Move { from, to: try from.plus_days(period.amount * direction.sign) }
@@ -95,10 +97,21 @@ pub spec fn open_days(calendar: Calendar, from: Date, days: Int, direction: Dire
 
 // The move ends on the first open day that it meets.
 pub spec fn is_roll(calendar: Calendar, move: Move, direction: Direction) -> Bool {
-  length = distance(move.from, move.to, direction)
-  length >= 0
+  distance(move.from, move.to, direction) >= 0
+    and is_closed_until(calendar, move.from, move.to, direction)
     and calendar.is_open(move.to)
-    and every days in 0..length { not calendar.is_open(shifted(move.from, days, direction)) }
+}
+
+spec fn is_closed_until(calendar: Calendar, from: Date, to: Date, direction: Direction) -> Bool {
+  every day: Date {
+    if 0 <= distance(from, day, direction) < distance(from, to, direction) {
+      not calendar.is_open(day)
+    }
+  }
+}
+
+pub spec fn least_days(period: Period) -> Int {
+  if period.unit is :months { 28 * period.amount } else { period.amount }
 }
 
 // The move is exactly as long as the period.
