@@ -1,0 +1,70 @@
+import ./rulebook { Count, Draft }
+import ./samples { court, date }
+import ./step { Direction, Period }
+
+fn days(amount: Size, direction: Direction, from: Str, delivery_of: Text? = none) -> Term {
+  :count(Count { period: Period { amount, unit: :calendar_days }, direction, from, delivery_of })
+}
+
+fn book() -> Rulebook {
+  (answer, notice) = (Term.deadline("answer"), Term.deadline("notice"))
+  Rulebook.new(Draft {
+    events: ["served", "hearing"],
+    deliveries: [Delivery { method: "mail", extra: Period { amount: 3, unit: :calendar_days } }],
+    rules: [
+      Rule { name: "reply", formula: :single(days(4, :forward, "answer")) },
+      Rule { name: "answer", formula: :single(days(10, :forward, "served", "served")) },
+      Rule { name: "notice", formula: :single(days(9, :backward, "hearing")) },
+      Rule { name: "first", formula: :choice(:earlier, answer, notice) },
+      Rule { name: "last", formula: :choice(:later, answer, notice) },
+    ],
+  }) catch _ {
+    panic("the rules are valid")
+  }
+}
+
+fn case_of(dates: [(Str, Str)], method: Str? = "mail") -> Case {
+  var case = Case {}
+  for (event, text) in dates { case.dates[event] = date(text) }
+  if method is some(name) { case.methods["served"] = name }
+  case
+}
+
+fn Schedule.workings(self, name: Str) -> List<Working> {
+  (@deadlines.first_where(each => each.rule.name == name) else panic("it's a rule")).workings
+}
+
+test "deadlines run forward from service, backward from a hearing, and on from each other" {
+  schedule = derive(court(), book(), case_of([("served", "2027-02-01"), ("hearing", "2027-03-01")]))
+  expect schedule.dates["answer"] == date("2027-02-16")
+  expect schedule.dates["reply"] == date("2027-02-22")  // It counts from the day rolled to.
+  expect schedule.dates["notice"] == date("2027-02-19")
+  expect schedule.dates["first"] == date("2027-02-16")
+  expect schedule.dates["last"] == date("2027-02-19")
+}
+
+test "what depends on an unknown event stays unknown, even as the earlier or later of two" {
+  schedule = derive(court(), book(), case_of([("hearing", "2027-03-01")]))
+  expect schedule.dates.keys() == ["hearing", "notice"]
+  expect schedule.workings("answer") == [:needs_date("served")]
+  expect schedule.workings("reply") == [:needs_date("answer")]
+  expect schedule.workings(each("first", "last"))
+    == [:needs_date("answer"), :copied(date("2027-02-19"))]
+}
+
+test "a delivery method isn't guessed" {
+  schedule = derive(court(), book(), case_of([("served", "2027-02-01")], method: none))
+  expect schedule.workings("answer") == [:needs_delivery("served")]
+}
+
+test "next year's holidays aren't guessed" {
+  schedule = derive(court(), book(), case_of([("served", "2027-12-20")]))
+  expect schedule.workings("answer") == [:outside_calendar]
+  expect schedule.dates.keys() == ["served"]
+}
+
+test "a case can only name the rules' events and methods" {
+  expect derive(court(), book(), case_of([("servd", "2027-02-01")])) fails :unknown_event("servd")
+  expect derive(court(), book(), case_of([("answer", "2027-02-01")])) fails :unknown_event("answer")
+  expect derive(court(), book(), case_of([], method: "fax")) fails :unknown_method("served", "fax")
+}
