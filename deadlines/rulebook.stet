@@ -34,8 +34,16 @@ pub fn Formula.terms(self) -> List<Term> {
   }
 }
 
+// One event or deadline has to come before another.
+pub data Order { first: Text, second: Text, allows_same_day: Bool = false }
+
 // Rules as the firm wrote them, in any order.
-pub data Draft { events: List<Text> = [], deliveries: List<Delivery> = [], rules: List<Rule> = [] }
+pub data Draft {
+  events: List<Text> = [],
+  deliveries: List<Delivery> = [],
+  rules: List<Rule> = [],
+  orders: List<Order> = [],
+}
 
 pub type RulesError =
   | duplicate_name(Text)
@@ -44,6 +52,8 @@ pub type RulesError =
   | not_an_event(rule: Text, name: Text)
   | bare_event(rule: Text, name: Text)
   | circular_rules(List<Text>)  // Each depends on the next, and the last on the first.
+  | undefined_in_order(Text)
+  | circular_orders(List<Text>)  // Each comes after the next, and the last after the first.
 
 pub RulesError is Shown {
   fn text(self) -> Text {
@@ -56,6 +66,8 @@ pub RulesError is Shown {
       :bare_event(rule, name) => "{rule} uses the event {name} as a deadline, but it may fall on a "
         + "closed day: write \"0 days after {name}\" or \"0 days before {name}\""
       :circular_rules(names) => "circular rules: {loop_text(names, "depends on")}"
+      :undefined_in_order(name) => "an order names {name}, which isn't an event or a deadline"
+      :circular_orders(names) => "circular orders: {loop_text(names, "comes after")}"
     }
   }
 }
@@ -70,6 +82,7 @@ pub type Rulebook {
   pub readonly deliveries: Map<Text, Delivery>,
   pub readonly rules: List<Rule>,
   pub readonly positions: Map<Text, Int>,  // Where each rule is in `rules`.
+  pub readonly orders: List<Order>,  // Those that lead to a name come before those that leave it.
 }
   where every at, rule in rules {
     positions.get(rule.name) == at
@@ -102,7 +115,8 @@ pub fn Rulebook.new(draft: Draft) -> Rulebook fails RulesError {
   rules = in_dependency_order(events, formulas)
   var positions = Map<Text, Int>()
   for at, rule in rules { positions[rule.name] = at }
-  Rulebook { events, deliveries, rules, positions }
+  orders = in_time_order(draft.orders, name => events.has(name) or formulas.has(name))
+  Rulebook { events, deliveries, rules, positions, orders }
 }
 
 fn in_dependency_order(events: Set<Text>, formulas: Map<Text, Formula>) -> List<Rule>
@@ -128,5 +142,24 @@ fn in_dependency_order(events: Set<Text>, formulas: Map<Text, Formula>) -> List<
   match graph.dependency_order(formulas.keys(), needs) {
     :sorted(names) => names.map(name => Rule { name, formula: formulas[name] })
     :cycle(names) => fail :circular_rules(names)
+  }
+}
+
+fn in_time_order(orders: [Order], is_defined: fn(Str) -> Bool) -> List<Order> fails RulesError {
+  var names = Set<Text>()
+  for order in orders {
+    for name in [order.first, order.second] {
+      if not is_defined(name) { fail :undefined_in_order(name) }
+      names.add(name)
+    }
+  }
+
+  match graph.dependency_order(names.keys(), orders.map(order => (order.second, order.first))) {
+    :sorted(sorted) => {
+      var ranks = Map<Text, Int>()
+      for rank, name in sorted { ranks[name] = rank }
+      orders.sorted_by(order => ranks[order.first])
+    }
+    :cycle(circle) => fail :circular_orders(circle)
   }
 }

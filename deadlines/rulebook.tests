@@ -46,6 +46,12 @@ test "a rule can only name what's defined, and of the right kind" {
     .starts_with("a uses the event served as a deadline")
 }
 
+test "orders can't be circular, or name what isn't defined" {
+  orders: List<Order> = [Order { first: "a", second: "b" }, Order { first: "b", second: "a" }]
+  expect Rulebook.new(Draft { events: ["a", "b"], orders }) fails :circular_orders(["a", "b"])
+  expect Rulebook.new(Draft { events: ["a"], orders }) fails :undefined_in_order("b")
+}
+
 type Name = a | b | c | d
 
 test "rules are refused just when they're circular, and the names given form a circle" (

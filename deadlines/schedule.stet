@@ -6,6 +6,7 @@ import time { Date }
 import ./calendar { Calendar }
 import ./counting { Counting, Delivery }
 import ./rulebook { Choice, Formula, Rule, Rulebook, Term }
+import ./sequence { Conflict, find_conflicts }
 
 // What's known of a case's events, by name. An event may have a delivery method and no date yet, as
 // when a notice is going to be mailed.
@@ -45,6 +46,8 @@ pub data Deadline { rule: Rule, date: Date?, workings: List<Working> }
 pub data Schedule {
   deadlines: List<Deadline>,  // One for each rule, in the rulebook's order.
   dates: Map<Text, Date>,     // Every event and deadline that has a date.
+  // Impossible sequences. The dates in them are left as they were counted.
+  conflicts: List<Conflict>,
 }
 
 pub fn derive(calendar: Calendar, book: Rulebook, case: Case) -> Schedule fails CaseError {
@@ -72,6 +75,16 @@ pub fn derive(calendar: Calendar, book: Rulebook, case: Case) -> Schedule fails 
           and every term in deadline.rule.formula.terms() { result.dates.has(term.source()) }
       }
     }
+  }
+
+  // A broken order is flagged, and a case that's possible isn't.
+  claim if succeeds {
+    (every order in book.orders {
+      sequence.is_reported_if_broken(order, result.dates, result.conflicts)
+    })
+      and every days: Map<Text, Int> {
+        if sequence.is_possible(days, book.orders, result.dates) { result.conflicts.is_empty() }
+      }
   }
 
   case.check(book)
@@ -107,7 +120,7 @@ pub fn derive(calendar: Calendar, book: Rulebook, case: Case) -> Schedule fails 
     deadlines.push(deadline)
   }
 
-  Schedule { deadlines, dates }
+  Schedule { deadlines, dates, conflicts: find_conflicts(book, dates) }
 }
 
 // A misspelled event would otherwise just leave its deadlines unknown.

@@ -1,4 +1,4 @@
-import ./rulebook { Count, Draft }
+import ./rulebook { Count, Draft, Order }
 import ./samples { court, date }
 import ./step { Direction, Period }
 
@@ -18,6 +18,7 @@ fn book() -> Rulebook {
       Rule { name: "first", formula: :choice(:earlier, answer, notice) },
       Rule { name: "last", formula: :choice(:later, answer, notice) },
     ],
+    orders: [Order { first: "reply", second: "hearing" }],
   }) catch _ {
     panic("the rules are valid")
   }
@@ -50,6 +51,12 @@ test "what depends on an unknown event stays unknown, even as the earlier or lat
   expect schedule.workings("reply") == [:needs_date("answer")]
   expect schedule.workings(each("first", "last"))
     == [:needs_date("answer"), :copied(date("2027-02-19"))]
+}
+
+test "a hearing that's set too soon is flagged, and no date is moved to fit it" {
+  schedule = derive(court(), book(), case_of([("served", "2027-02-01"), ("hearing", "2027-02-19")]))
+  expect schedule.conflicts.map(each => "{each.first.name} {each.second.name}") == ["reply hearing"]
+  expect schedule.dates["reply"] == date("2027-02-22")
 }
 
 test "a delivery method isn't guessed" {

@@ -1,0 +1,87 @@
+// Finds dates that can't be in the order that the firm requires.
+
+pub module
+
+import time { Date }
+import ./rulebook { Order, Rulebook }
+
+// The orders need `first` to be at least `least_days` before `second`, and it isn't. If that
+// follows from several orders, `through` is the last name between the two, which has no date.
+pub data Conflict { first: Dated, second: Dated, least_days: Int, through: Text? }
+
+pub data Dated { name: Text, date: Date }
+
+// Something can't be sooner than `days` after `origin`.
+data Floor { origin: Dated, days: Int }
+
+fn Floor.day_number(self) -> Int { @origin.date.day_number() + @days }
+
+// Orders are followed through names that have no date, so a trial before the filing is found even
+// while the service between them is unknown.
+pub fn find_conflicts(book: Rulebook, dates: Map<Text, Date>) -> List<Conflict> {
+  // Two dates that break an order are always reported.
+  claim every order in book.orders { is_reported_if_broken(order, dates, result) }
+
+  // Nothing is reported if there's any way to fill in the unknown dates that keeps every order.
+  claim every days: Map<Text, Int> {
+    if is_possible(days, book.orders, dates) { result.is_empty() }
+  }
+
+  var floors = Map<Text, Floor>(), conflicts = List<Conflict>()
+  for at, order in book.orders {
+    invariant every done in 0..at { is_reported_if_broken(book.orders[done], dates, conflicts) }
+    invariant every days: Map<Text, Int> {
+      if is_possible(days, book.orders, dates) {
+        conflicts.is_empty() and every name, floor in floors {
+          days.has(name) and days[name] >= time.epoch_day(floor.origin.date) + floor.days
+        }
+      }
+    }
+
+    var floor = match dates.get(order.first) {
+      some(date) => Floor { origin: Dated { name: order.first, date }, days: 0 }
+      none => floors.get(order.first) else continue
+    }
+
+    if not order.allows_same_day { floor.days += 1 }
+    if dates.get(order.second) is some(date) {
+      if date.day_number() < floor.day_number() {
+        conflicts.push(Conflict {
+          first: floor.origin,
+          second: Dated { name: order.second, date },
+          least_days: floor.days,
+          through: if dates.has(order.first) { none } else { order.first },
+        })
+      }
+    } else if floors.get(order.second) is not some(known)
+        or known.day_number() < floor.day_number() {
+      floors[order.second] = floor
+    }
+  }
+
+  conflicts
+}
+
+spec fn keeps(order: Order, first_day: Int, second_day: Int) -> Bool {
+  first_day < second_day or (order.allows_same_day and first_day == second_day)
+}
+
+pub spec fn is_reported_if_broken(
+  order: Order,
+  dates: Map<Text, Date>,
+  conflicts: [Conflict],
+) -> Bool {
+  (some(first), some(second)) = (dates.get(order.first), dates.get(order.second)) else return true
+  keeps(order, time.epoch_day(first), time.epoch_day(second))
+    or conflicts.any(each => each.first.name == order.first and each.second.name == order.second)
+}
+
+// `days` gives day numbers that agree with the known dates and keep every order.
+pub spec fn is_possible(days: Map<Text, Int>, orders: [Order], dates: Map<Text, Date>) -> Bool {
+  (every name, date in dates { days.has(name) and days[name] == time.epoch_day(date) })
+    and every order in orders {
+      days.has(order.first)
+        and days.has(order.second)
+        and keeps(order, days[order.first], days[order.second])
+    }
+}
