@@ -4,7 +4,10 @@ pub module
 
 import time { Date }
 import ./calendar { Calendar, Weekday }
+import ./counting { Delivery }
+import ./rulebook { Choice, Count, Draft, Formula, Order, Rule, Term }
 import ./schedule { Case }
+import ./step { Direction, Period, Unit }
 
 // `line` counts from 1, and is none if the fault is that a line is missing.
 pub data SyntaxError { line: Int?, message: Text }
@@ -107,4 +110,94 @@ pub fn read_case(text: Str) -> Case fails SyntaxError {
   })
 
   case
+}
+
+// This only reads the lines. `Rulebook.new` checks that they fit together.
+pub fn read_rules(text: Str) -> Draft fails SyntaxError {
+  var draft = Draft {}
+  each_statement(text, words => match words {
+    ["event", name] => draft.events.push(name)
+    ["event", ..] => fail expected(`"event NAME", where NAME is one word`)
+    ["delivery", method, "adds", ..] => draft.deliveries.push(read_delivery(method, words[3..]))
+    ["delivery", ..] => fail expected(`"delivery METHOD adds ..."`)
+    ["deadline", name, "=", ..] =>
+      draft.rules.push(Rule { name, formula: read_formula(words[3..]) })
+    ["deadline", ..] => fail expected(`"deadline NAME = ...", where NAME is one word`)
+    ["order", first, "before", second] => draft.orders.push(Order { first, second })
+    ["order", first, "on", "or", "before", second] =>
+      draft.orders.push(Order { first, second, allows_same_day: true })
+    ["order", ..] => fail expected(`"order NAME before NAME" or "order NAME on or before NAME"`)
+    else => fail expected(`"event", "delivery", "deadline" or "order"`)
+  })
+
+  draft
+}
+
+fn read_delivery(method: Str, words: [Str]) -> Delivery fails Mistake {
+  if words is ["nothing"] {
+    return Delivery { method, extra: Period { amount: 0, unit: :calendar_days } }
+  }
+
+  (extra, used) = read_period(words)
+  match words[used..] {
+    [] => Delivery { method, extra }
+    ["after", "rolling"] => Delivery { method, extra, after_rolling: true }
+    else => fail expected(`"after rolling" or the end of the line`)
+  }
+}
+
+fn read_formula(words: [Str]) -> Formula fails Mistake {
+  choice: Choice = match words {
+    ["earlier", "of", ..] => :earlier
+    ["later", "of", ..] => :later
+    else => return :single(read_term(words))
+  }
+
+  terms = words[2..].split_where(word => word == "and")
+  [first, second] = terms else fail expected(`two dates, as in "later of ... and ..."`)
+  :choice(choice, read_term(first), read_term(second))
+}
+
+fn read_term(words: [Str]) -> Term fails Mistake {
+  if words is [name] { return :deadline(name) }
+
+  (period, used) = read_period(words)
+  (direction, from) = match words[used..] {
+    ["after", name, ..] => (Direction.forward, name)
+    ["before", name, ..] => (Direction.backward, name)
+    else => fail expected(`"after NAME" or "before NAME"`)
+  }
+
+  delivery_of: Text? = match words[used + 2..] {
+    [] => none
+    ["plus", "delivery"] => from
+    ["plus", "delivery", "of", event] => event
+    else => fail expected(`"plus delivery", "plus delivery of EVENT" or the end of the count`)
+  }
+
+  :count(Count { period, direction, from, delivery_of })
+}
+
+// Reads the period that the words begin with, and says how many words it took.
+fn read_period(words: [Str]) -> (Period, Size) fails Mistake {
+  (unit, used): (Unit, Size) = match words {
+    [_, "day" | "days", ..] => (:calendar_days, 2)
+    [_, "calendar", "day" | "days", ..] => (:calendar_days, 3)
+    [_, "court", "day" | "days", ..] => (:court_days, 3)
+    [_, "month" | "months", ..] => (:months, 2)
+    else => fail expected(`a period, such as "21 calendar days", "5 court days" or "6 months"`)
+  }
+
+  (Period { amount: read_amount(words[0]), unit }, used)
+}
+
+fn read_amount(word: Str) -> Size fails Mistake {
+  if word.parse_digits(10) is some(number) and Size.of(number) is some(amount) { return amount }
+  fault = if word.bytes.all(byte => byte.is_digit()) {
+    "is too large"
+  } else {
+    "isn't a whole number, 0 or more"
+  }
+
+  fail Mistake { message: "{word} {fault}" }
 }

@@ -59,3 +59,66 @@ test case_error {
   "trial 9/13/27"                      => "line 1: 9/13/27 isn't a real date, written as YYYY-MM-DD"
   "trial"                              => `line 1: expected "EVENT DATE", "EVENT DATE by METHOD" or "EVENT by METHOD"`
 }
+
+test "each kind of statement in the rules is read" {
+  (ten_days, two_court_days) =
+    (Period { amount: 10, unit: :calendar_days }, Period { amount: 2, unit: :court_days })
+  answer = Count { period: ten_days, direction: :forward, from: "served", delivery_of: "served" }
+  notice = Count {
+    period: two_court_days,
+    direction: :backward,
+    from: "trial",
+    delivery_of: "served",
+  }
+
+  close = Count { period: Period { amount: 1, unit: :months }, direction: :backward, from: "trial" }
+  expect read_rules("""
+    event served
+    delivery hand adds nothing
+    delivery mail adds 10 days after rolling
+    delivery courier adds 2 court days
+    deadline a = 10 calendar days after served plus delivery
+    deadline b = earlier of a and 2 court days before trial plus delivery of served
+    deadline c = later of 1 month before trial and b
+    order a before b
+    order b on or before c
+    """)
+    == Draft {
+      events: ["served"],
+      deliveries: [
+        Delivery { method: "hand", extra: Period { amount: 0, unit: :calendar_days } },
+        Delivery { method: "mail", extra: ten_days, after_rolling: true },
+        Delivery { method: "courier", extra: two_court_days },
+      ],
+      rules: [
+        Rule { name: "a", formula: :single(:count(answer)) },
+        Rule { name: "b", formula: :choice(:earlier, :deadline("a"), :count(notice)) },
+        Rule { name: "c", formula: :choice(:later, :count(close), :deadline("b")) },
+      ],
+      orders: [
+        Order { first: "a", second: "b" },
+        Order { first: "b", second: "c", allows_same_day: true },
+      ],
+    }
+}
+
+fn rules_error(text: Str) -> Text {
+  _ = read_rules(text) catch e { return e.message }
+  "accepted"
+}
+
+test rules_error {
+  "deadline a = -5 days after b"                   => "-5 isn't a whole number, 0 or more"
+  "deadline a = 99999999999999999999 days after b" => "99999999999999999999 is too large"
+  "deadline a = 2 weeks after b"                   => `expected a period, such as "21 calendar days", "5 court days" or "6 months"`
+  "deadline a ="                                   => `expected a period, such as "21 calendar days", "5 court days" or "6 months"`
+  "deadline a = 2 days from b"                     => `expected "after NAME" or "before NAME"`
+  "deadline a = 2 days after b plus mail"          => `expected "plus delivery", "plus delivery of EVENT" or the end of the count`
+  "deadline a = later of b and c and d"            => `expected two dates, as in "later of ... and ..."`
+  "deadline answer due = b"                        => `expected "deadline NAME = ...", where NAME is one word`
+  "event trial date"                               => `expected "event NAME", where NAME is one word`
+  "delivery mail 3 days"                           => `expected "delivery METHOD adds ..."`
+  "delivery mail adds 3 days later"                => `expected "after rolling" or the end of the line`
+  "order a after b"                                => `expected "order NAME before NAME" or "order NAME on or before NAME"`
+  "holiday 2027-01-01 New Year"                    => `expected "event", "delivery", "deadline" or "order"`
+}
