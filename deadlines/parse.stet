@@ -6,7 +6,7 @@ import time { Date }
 import ./calendar { Calendar, Weekday }
 import ./counting { Delivery }
 import ./rulebook { Choice, Count, Draft, Formula, Order, Rule, Term }
-import ./schedule { Case }
+import ./deadlines { Case }
 import ./step { Direction, Period, Unit }
 
 // `line` counts from 1, and is none if the fault is that a line is missing.

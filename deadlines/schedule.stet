@@ -1,266 +1,0 @@
-// Applies a firm's rules to one case.
-
-pub module
-
-import time { Date }
-import ./calendar { Calendar }
-import ./counting { Counting, Delivery }
-import ./rulebook { Choice, Formula, Rule, Rulebook, Term }
-import ./sequence { Conflict, find_conflicts }
-
-// What's known of a case's events, by name. An event may have a delivery method and no date yet, as
-// when a notice is going to be mailed.
-pub data Case { dates: Map<Text, Date> = Map(), methods: Map<Text, Text> = Map() }
-
-pub type CaseError = unknown_event(Text) | unknown_method(event: Text, method: Text)
-
-pub CaseError is Shown {
-  fn text(self) -> Text {
-    match self {
-      :unknown_event(name) => "{name} isn't one of the rules' events"
-      :unknown_method(event, method) =>
-        "{event} is by {method}, which isn't one of the rules' delivery methods"
-    }
-  }
-}
-
-// How one term of a rule got its date, or why it has none.
-pub type Working =
-  | counted(Counting)
-  | copied(Date)  // The term is another deadline.
-  | needs_date(Text)
-  | needs_delivery(Text)
-  | outside_calendar
-
-pub fn Working.date(self) -> Date? {
-  match self {
-    :counted(counting) => counting.end
-    :copied(date) => date
-    :needs_date(_) | :needs_delivery(_) | :outside_calendar => none
-  }
-}
-
-// There's a working for each of the rule's terms.
-pub data Deadline { rule: Rule, date: Date?, workings: List<Working> }
-
-pub data Schedule {
-  deadlines: List<Deadline>,  // One for each rule, in the rulebook's order.
-  dates: Map<Text, Date>,     // Every event and deadline that has a date.
-  // Impossible sequences. The dates in them are left as they were counted.
-  conflicts: List<Conflict>,
-}
-
-pub fn derive(calendar: Calendar, book: Rulebook, case: Case) -> Schedule fails CaseError {
-  claim succeeds == case.fits(book)
-
-  // No rule is left out, and `dates` has just what was entered and what was derived.
-  claim if succeeds {
-    result.deadlines.size == book.rules.size
-      and (every event in book.events { result.dates.get(event) == case.dates.get(event) })
-      and every at, deadline in result.deadlines {
-        deadline.rule == book.rules[at] and result.dates.get(deadline.rule.name) == deadline.date
-      }
-  }
-
-  // Each deadline follows from the final dates, so none was worked out too soon.
-  claim if succeeds {
-    every deadline in result.deadlines { deadline.follows_rule(calendar, book, case, result.dates) }
-  }
-
-  // No deadline is on a closed day, or has a date when something that it depends on has none.
-  claim if succeeds {
-    every deadline in result.deadlines {
-      if deadline.date is some(date) {
-        calendar.is_open(date)
-          and every term in deadline.rule.formula.terms() { result.dates.has(term.source()) }
-      }
-    }
-  }
-
-  // A broken order is flagged, and a case that's possible isn't.
-  claim if succeeds {
-    (every order in book.orders {
-      sequence.is_reported_if_broken(order, result.dates, result.conflicts)
-    })
-      and every days: Map<Text, Int> {
-        if sequence.is_possible(days, book.orders, result.dates) { result.conflicts.is_empty() }
-      }
-  }
-
-  case.check(book)
-  var dates = case.dates, deadlines = List<Deadline>()
-  for at, rule in book.rules {
-    invariant deadlines.size == at
-    invariant every event in book.events { dates.get(event) == case.dates.get(event) }
-    invariant every later in at..book.rules.size { not dates.has(book.rules[later].name) }
-    invariant every done, deadline in deadlines {
-      deadline.rule == book.rules[done] and dates.get(book.rules[done].name) == deadline.date
-    }
-
-    invariant every deadline in deadlines { deadline.follows_rule(calendar, book, case, dates) }
-    invariant every deadline in deadlines {
-      if deadline.date is some(date) { calendar.is_open(date) }
-    }
-
-    deadline = apply(rule, calendar, book, case, dates)
-    prove if deadline.date is some(date) { calendar.is_open(date) }
-    spec before = dates
-    if deadline.date is some(date) { dates[rule.name] = date }
-    prove every done in 0..=at {
-      every term in book.rules[done].formula.terms() {
-        dates.get(term.source()) == before.get(term.source())
-      }
-    }
-
-    prove every done in 0..at { deadlines[done].follows_rule(calendar, book, case, dates) } by {
-      still_follows(deadlines[done], calendar, book, case, before, dates)
-    }
-
-    proof still_follows(deadline, calendar, book, case, before, dates)
-    deadlines.push(deadline)
-  }
-
-  Schedule { deadlines, dates, conflicts: find_conflicts(book, dates) }
-}
-
-// A misspelled event would otherwise just leave its deadlines unknown.
-fn Case.check(self, book: Rulebook) fails CaseError {
-  claim succeeds == @fits(book)
-
-  for event, _ in @dates {
-    if not book.events.has(event) { fail :unknown_event(event) }
-  }
-
-  for event, method in @methods {
-    if not book.events.has(event) { fail :unknown_event(event) }
-    if not book.deliveries.has(method) { fail :unknown_method(event, method) }
-  }
-}
-
-fn apply(
-  rule: Rule,
-  calendar: Calendar,
-  book: Rulebook,
-  case: Case,
-  dates: Map<Text, Date>,
-) -> Deadline {
-  claim result.rule == rule and result.follows_rule(calendar, book, case, dates)
-
-  match rule.formula {
-    :single(term) => {
-      working = work_out(term, calendar, book, case, dates.get(term.source()))
-      Deadline { rule, date: working.date(), workings: [working] }
-    }
-    :choice(choice, first, second) => {
-      one = work_out(first, calendar, book, case, dates.get(first.source()))
-      other = work_out(second, calendar, book, case, dates.get(second.source()))
-      Deadline { rule, date: choose(choice, one.date(), other.date()), workings: [one, other] }
-    }
-  }
-}
-
-fn choose(choice: Choice, first: Date?, second: Date?) -> Date? {
-  match choice {
-    :earlier => min(try first, try second)
-    :later => max(try first, try second)
-  }
-}
-
-// `source` is the date of what the term depends on.
-fn work_out(term: Term, calendar: Calendar, book: Rulebook, case: Case, source: Date?) -> Working {
-  claim result.explains(term, calendar, book, case, source)
-
-  start = source else return :needs_date(term.source())
-  :count(count) = term else return :copied(start)
-
-  var delivery: Delivery? = none
-  if count.delivery_of is some(event) {
-    method = case.methods.get(event) else return :needs_delivery(event)
-    delivery = book.deliveries[method]
-  }
-
-  :counted(
-    counting.count(calendar, start, count.period, count.direction, delivery)
-      else return :outside_calendar
-  )
-}
-
-pub spec fn Case.fits(self, book: Rulebook) -> Bool {
-  (every event, _ in @dates { book.events.has(event) })
-    and every event, method in @methods { book.events.has(event) and book.deliveries.has(method) }
-}
-
-pub spec fn Deadline.follows_rule(
-  self,
-  calendar: Calendar,
-  book: Rulebook,
-  case: Case,
-  dates: Map<Text, Date>,
-) -> Bool {
-  match @rule.formula {
-    :single(term) => @workings.size == 1
-      and @workings[0].explains(term, calendar, book, case, dates.get(term.source()))
-      and @date == @workings[0].date()
-    :choice(choice, first, second) => @workings.size == 2
-      and @workings[0].explains(first, calendar, book, case, dates.get(first.source()))
-      and @workings[1].explains(second, calendar, book, case, dates.get(second.source()))
-      and is_chosen(@date, choice, @workings[0].date(), @workings[1].date())
-  }
-}
-
-spec fn is_chosen(chosen: Date?, choice: Choice, first: Date?, second: Date?) -> Bool {
-  (some(one), some(other)) = (first, second) else return chosen is none
-  chosen is some(date)
-    and (date == one or date == other)
-    and if choice is :earlier {
-      date <= one and date <= other
-    } else {
-      date >= one and date >= other
-    }
-}
-
-spec fn Working.explains(
-  self,
-  term: Term,
-  calendar: Calendar,
-  book: Rulebook,
-  case: Case,
-  source: Date?,
-) -> Bool {
-  opaque
-  start = source else return self is :needs_date(name) and name == term.source()
-  :count(count) = term else return self is :copied(date) and date == start
-  if count.delivery_of is some(event) and not case.methods.has(event) {
-    return self is :needs_delivery(name) and name == event
-  }
-
-  :counted(counting) = self else return self is :outside_calendar
-  delivery = if count.delivery_of is some(event) {
-    book.deliveries.get(case.methods[event])
-  } else {
-    none
-  }
-
-  counting.start == start
-    and counting.direction == count.direction
-    and counting.follows(count.period, delivery)
-    and counting.adds_up(calendar)
-    and calendar.is_open(counting.end)
-}
-
-// A deadline isn't affected by a date that its rule doesn't name.
-proof fn still_follows(
-  deadline: Deadline,
-  calendar: Calendar,
-  book: Rulebook,
-  case: Case,
-  before: Map<Text, Date>,
-  after: Map<Text, Date>,
-) {
-  require deadline.follows_rule(calendar, book, case, before)
-  require every term in deadline.rule.formula.terms() {
-    after.get(term.source()) == before.get(term.source())
-  }
-
-  claim deadline.follows_rule(calendar, book, case, after)
-}
