@@ -1,0 +1,120 @@
+// Writes a schedule out for a person to read and check.
+
+pub module
+
+import time { Date }
+import ./calendar { Calendar, ClosedDay, weekday_of }
+import ./counting { Step }
+import ./deadlines { Deadline, Schedule, Working }
+import ./rulebook { Term }
+import ./sequence { Conflict }
+import ./step { Direction, Period }
+
+// Impossible sequences come first, then the deadlines by date, and then those that are unknown.
+// `calendar` is the one that the schedule was derived with.
+pub fn lines(schedule: Schedule, calendar: Calendar) -> List<Text> {
+  var sections = List<List<Text>>()
+  if not schedule.conflicts.is_empty() { sections.push(schedule.conflicts.map(conflict_line)) }
+  for deadline in schedule.deadlines.sorted_by(
+    each => (each.date is none, each.date?.day_number() else 0)
+  ) {
+    sections.push(deadline_lines(deadline, calendar))
+  }
+
+  sections.join([""])
+}
+
+fn conflict_line(conflict: Conflict) -> Text {
+  relation = match conflict.least_days {
+    0 => "on or before"
+    1 => "before"
+    else => "at least {conflict.least_days} days before"
+  }
+
+  reason = if conflict.through is some(name) { ", since {name} comes between them" } else { "" }
+  (first, second) = (conflict.first, conflict.second)
+  "IMPOSSIBLE: {first.name} ({day_text(first.date)}) has to be {relation} "
+    + "{second.name} ({day_text(second.date)}){reason}"
+}
+
+fn deadline_lines(deadline: Deadline, calendar: Calendar) -> List<Text> {
+  var written: List<Text> = ["{deadline.rule.name}: {verdict(deadline)}"]
+  for at, term in deadline.rule.formula.terms() {
+    lead = match deadline.rule.formula {
+      :single(_) => ""
+      :choice(choice, _, _) => if at == 0 { "the {choice.name} of " } else { "and " }
+    }
+
+    written.push("  {lead}{term_text(term)}")
+    for line in working_lines(deadline.workings[at], term, calendar) { written.push("    {line}") }
+  }
+
+  written
+}
+
+// One known side of a choice already limits the deadline, which a paralegal has to see.
+fn verdict(deadline: Deadline) -> Text {
+  if deadline.date is some(date) { return day_text(date) }
+  :choice(choice, _, _) = deadline.rule.formula else return "unknown"
+  [known] = deadline.workings.filter_map(working => working.date()) else return "unknown"
+  match choice {
+    :earlier => "unknown, but no later than {day_text(known)}"
+    :later => "unknown, but no earlier than {day_text(known)}"
+  }
+}
+
+fn term_text(term: Term) -> Text {
+  :count(count) = term else return term.source()
+  relation = if count.direction is :forward { "after" } else { "before" }
+  delivery = if count.delivery_of is some(event) { " plus delivery of {event}" } else { "" }
+  "{period_text(count.period)} {relation} {count.from}{delivery}"
+}
+
+fn working_lines(working: Working, term: Term, calendar: Calendar) -> List<Text> {
+  match working {
+    :counted(counting) => {
+      var written: List<Text> = ["{day_text(counting.start)}  {term.source()}"]
+      for step in counting.steps { written.append(step_lines(step, counting.direction)) }
+      written
+    }
+    :copied(date) => ["{day_text(date)}  {term.source()}"]
+    :needs_date(name) => ["waiting for the date of {name}"]
+    :needs_delivery(event) => ["waiting for the delivery method of {event}"]
+    :outside_calendar => [
+      "OUTSIDE THE CALENDAR, which only covers {calendar.first} to {calendar.last}",
+    ]
+  }
+}
+
+fn step_lines(step: Step, direction: Direction) -> List<Text> {
+  (move, way) = (step.move, if direction is :forward { "later" } else { "earlier" })
+  action = match step.action {
+    :period(period) => "{period_text(period)} {way}{short_month_note(step, period)}"
+    :delivery(delivery) if delivery.extra.amount == 0 => "nothing added for {delivery.method}"
+    :delivery(delivery) => "{period_text(delivery.extra)} {way} for {delivery.method}"
+      + short_month_note(step, delivery.extra)
+    :roll if move.from == move.to => return []
+    :roll => "rolled {way} to an open day"
+  }
+
+  move.skipped.map(skipped_line) + ["{day_text(move.to)}  {action}"]
+}
+
+fn short_month_note(step: Step, period: Period) -> Text {
+  if period.unit is not :months or step.move.to.day == step.move.from.day { return "" }
+  ", on the month's last day as it has no day {step.move.from.day}"
+}
+
+fn skipped_line(day: ClosedDay) -> Text {
+  "  skip {day_text(day.date)}: {day.holiday else "closed on {weekday_of(day.date).title}s"}"
+}
+
+fn period_text(period: Period) -> Text {
+  match period.unit {
+    :calendar_days => period.amount.with_noun("calendar day", "calendar days")
+    :court_days => period.amount.with_noun("court day", "court days")
+    :months => period.amount.with_noun("month", "months")
+  }
+}
+
+fn day_text(date: Date) -> Text { "{weekday_of(date).title[..3]} {date}" }

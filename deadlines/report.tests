@@ -1,0 +1,94 @@
+import ./parse
+import ./rulebook { Rulebook }
+import ./samples { court }
+
+const firm = """
+  event served
+  event notice
+  event trial
+  delivery hand adds nothing
+  delivery mail adds 3 days after rolling
+
+  """
+
+fn report(rules: Str, case: Str) -> Text {
+  book = Rulebook.new(parse.read_rules(firm + rules))
+  lines(deadlines.derive(court(), book, parse.read_case(case)), court()).join("\n")
+}
+
+test "a forward count shows its period, its rolls and its days for mail" {
+  expect report("deadline answer = 10 days after served plus delivery", "served 2027-02-03 by mail")
+    == """
+      answer: Fri 2027-02-19
+        10 calendar days after served plus delivery of served
+          Wed 2027-02-03  served
+          Sat 2027-02-13  10 calendar days later
+            skip Sat 2027-02-13: closed on Saturdays
+            skip Sun 2027-02-14: closed on Sundays
+            skip Mon 2027-02-15: Presidents' Day
+          Tue 2027-02-16  rolled later to an open day
+          Fri 2027-02-19  3 calendar days later for mail
+      """
+}
+
+test "deadlines are listed by date, with the days skipped and a short month explained" {
+  rules = """
+    deadline brief = 1 court day before trial plus delivery of notice
+    deadline experts = 1 month before trial
+    """
+  expect report(rules, "trial 2027-05-31\nnotice by hand") == """
+    experts: Fri 2027-04-30
+      1 month before trial
+        Mon 2027-05-31  trial
+        Fri 2027-04-30  1 month earlier, on the month's last day as it has no day 31
+
+    brief: Fri 2027-05-28
+      1 court day before trial plus delivery of notice
+        Mon 2027-05-31  trial
+          skip Sun 2027-05-30: closed on Sundays
+          skip Sat 2027-05-29: closed on Saturdays
+        Fri 2027-05-28  1 court day earlier
+        Fri 2027-05-28  nothing added for hand
+    """
+}
+
+test "unknown deadlines come last, and say what they're waiting for" {
+  rules = """
+    deadline a = 1 day after served plus delivery
+    deadline b = 1 day after served
+    deadline c = earlier of b and 1 day before trial
+    deadline d = later of 12 months after served and b
+    """
+  expect report(rules, "served 2027-02-01") == """
+    b: Tue 2027-02-02
+      1 calendar day after served
+        Mon 2027-02-01  served
+        Tue 2027-02-02  1 calendar day later
+
+    a: unknown
+      1 calendar day after served plus delivery of served
+        waiting for the delivery method of served
+
+    c: unknown, but no later than Tue 2027-02-02
+      the earlier of b
+        Tue 2027-02-02  b
+      and 1 calendar day before trial
+        waiting for the date of trial
+
+    d: unknown, but no earlier than Tue 2027-02-02
+      the later of 12 months after served
+        OUTSIDE THE CALENDAR, which only covers 2027-01-01 to 2027-12-31
+      and b
+        Tue 2027-02-02  b
+    """
+}
+
+test "an impossible sequence names both dates" {
+  case = "served 2027-02-02\ntrial 2027-02-01"
+  first = "IMPOSSIBLE: served (Tue 2027-02-02) has to be"
+  expect report("order served before trial", case) == "{first} before trial (Mon 2027-02-01)"
+  expect report("order served on or before trial", case)
+    == "{first} on or before trial (Mon 2027-02-01)"
+  expect report("order served before notice\norder notice before trial", case)
+    == "{first} at least 2 days before trial (Mon 2027-02-01), since notice comes between them"
+}
