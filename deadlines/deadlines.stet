@@ -50,6 +50,12 @@ pub data Schedule {
   conflicts: List<Conflict>,
 }
 
+// Waiting for an event is normal. An impossible sequence, or a calendar that's too short, is
+// something that a person has to mend.
+pub fn Schedule.needs_attention(self) -> Bool {
+  not @conflicts.is_empty() or @deadlines.any(deadline => deadline.workings.has(:outside_calendar))
+}
+
 pub fn derive(calendar: Calendar, book: Rulebook, case: Case) -> Schedule fails CaseError {
   claim succeeds == case.fits(book)
 

@@ -1,0 +1,77 @@
+// These tests run the real main on a simulated machine.
+import server/scenarios { CommandResult, run_command }
+
+const example_calendar: Str = embed "../example/calendar.txt"
+const example_rules: Str = embed "../example/rules.txt"
+const example_case: Str = embed "../example/case.txt"
+const example_report: Str = embed "../example/report.txt"
+
+const arguments = "--calendar calendar --rules rules case"
+
+fn with_files(
+  calendar: Str = example_calendar,
+  rules: Str = example_rules,
+  case: Str = example_case,
+  scene: fn(),
+) {
+  scenarios.run(
+    main,
+    autostart: false,
+    files: [("calendar", calendar), ("rules", rules), ("case", case)],
+    scene,
+  )
+}
+
+fn refused(message: Str) -> CommandResult {
+  CommandResult { exit_code: 2, stderr: "deadlines: {message}\n" }
+}
+
+test "the example case, which has an unknown event" with scenarios {
+  with_files(scene: () => {
+    expect run_command(arguments) == CommandResult { stdout: example_report }
+  })
+}
+
+test "an impossible sequence is printed above the deadlines, and exits with 1" with scenarios {
+  with_files(case: example_case + "trial 2027-06-01\n", scene: () => {
+    result = run_command(arguments)
+    expect result.exit_code == 1
+    expect result.stdout.starts_with(
+      "IMPOSSIBLE: hearing (Mon 2027-06-07) has to be before trial (Tue 2027-06-01)\n\nanswer_due: "
+    )
+  })
+}
+
+test "a count that leaves the calendar exits with 1" with scenarios {
+  with_files(case: "hearing 2028-06-07", scene: () => {
+    result = run_command(arguments)
+    expect result.exit_code == 1 and result.stdout.contains("OUTSIDE THE CALENDAR")
+  })
+}
+
+test "circular rules are refused by name" with scenarios {
+  with_files(rules: "deadline a = 1 day after b\ndeadline b = 1 day before a", scene: () => {
+    expect run_command(arguments)
+      == refused("rules: circular rules: a depends on b, which depends on a")
+  })
+}
+
+test "a refusal names the file at fault" with scenarios {
+  with_files(case: "trail 2027-09-13", scene: () => {
+    expect run_command(arguments) == refused("case: trail isn't one of the rules' events")
+    expect run_command("--calendar calendar --rules rules x")
+      == refused("x: no such file or folder")
+    expect run_command("--calendar calendar --rules case case")
+      == refused(`case: line 1: expected "event", "delivery", "deadline" or "order"`)
+    expect run_command("--calendar case --rules rules case").stderr
+      .starts_with("deadlines: case: line 1: ")
+    expect run_command("--calendar calendar --rules rules rules").stderr
+      .starts_with("deadlines: rules: line 2: ")
+  })
+}
+
+test "a name can't send controls to the terminal" with scenarios {
+  with_files(rules: "event e\ndeadline a\u{1b}[2J = 1 day after e", case: "", scene: () => {
+    expect run_command(arguments).stdout.starts_with("a\u{fffd}[2J: unknown\n")
+  })
+}
