@@ -21,3 +21,20 @@
 4. A deadline that depends on something unknown stays unknown, and every other one gets its date.
 5. Circular rules are refused, and I'm told their names.
 6. If my dates break an order that the firm requires, I'm told. If they don't, I'm not.
+
+## Other rules
+- A count of months that reaches a month without that day ends on the month's last day, and then
+  rolls.
+- A count from another deadline starts at that deadline's final, rolled date.
+- An event may be on a closed day, or outside the calendar. It's neither moved nor flagged.
+- A count of 0 days or 0 court days still rolls. So a rule can't use a bare event as one side of
+  `earlier of` or `later of`: it has to say `0 days after` or `0 days before` it.
+- If a rule adds days for delivery and the case gives no method, the deadline is unknown.
+- A flagged deadline keeps its date, and those that depend on it are still counted.
+- Orders are followed through names that have no date. For that, an unknown date may be any day,
+  open or closed, whatever its own rule says.
+- Orders that form a circle are refused by name, even if all of them allow the same day.
+- Only the first fault in the files is reported, and only one circle.
+- A case is refused if it names an event or a method that the rules don't, enters an event twice,
+  or gives a date for a deadline.
+- A holiday outside the dates that its calendar covers is refused, as its year may be mistyped.

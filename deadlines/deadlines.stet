@@ -110,6 +110,8 @@ pub fn derive(calendar: Calendar, book: Rulebook, case: Case) -> Schedule fails 
 
     deadline = apply(rule, calendar, book, case, dates)
     prove if deadline.date is some(date) { calendar.is_open(date) }
+
+    // No rule so far names this one, so its date can't upset a deadline that's already derived.
     spec before = dates
     if deadline.date is some(date) { dates[rule.name] = date }
     prove every done in 0..=at {
