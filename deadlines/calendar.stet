@@ -14,7 +14,11 @@ pub table Weekday | title: Str {
   sunday          | "Sunday"
 }
 
-pub fn weekday_of(date: Date) -> Weekday { Weekday.all[date.weekday() - 1] }
+pub fn weekday_of(date: Date) -> Weekday {
+  claim Int(result) + 1 == date.weekday()
+
+  Weekday.all[date.weekday() - 1]
+}
 
 // The holidays are complete from `first` to `last`, and nothing is known of other days.
 pub data Calendar {
@@ -47,4 +51,9 @@ pub spec fn Calendar.is_open(self, date: Date) -> Bool {
   @first <= date <= @last
     and not @holidays.has(date)
     and every closed in @closed_weekdays { Int(closed) + 1 != date.weekday() }
+}
+
+// The day is known to be closed, and for the reason that's given.
+pub spec fn Calendar.is_closed(self, day: ClosedDay) -> Bool {
+  @first <= day.date <= @last and not @is_open(day.date) and day.holiday == @holidays.get(day.date)
 }

@@ -25,6 +25,7 @@ pub fn roll(calendar: Calendar, from: Date, direction: Direction) -> Move? {
   loop {
     invariant distance(from, day, direction) == skipped.size
     invariant is_closed_until(calendar, from, day, direction)
+    invariant lists_closed_days(skipped, calendar, from, 0, skipped.size, direction)
 
     match calendar.status(day) {
       :open => return Move { from, to: day, skipped }
@@ -61,6 +62,7 @@ fn count_court_days(calendar: Calendar, from: Date, amount: Size, direction: Dir
   while counted < amount {
     invariant 0 <= counted <= amount and distance(from, day, direction) == counted + skipped.size
     invariant open_days(calendar, from, counted + skipped.size, direction) == counted
+    invariant lists_closed_days(skipped, calendar, from, 1, counted + skipped.size + 1, direction)
     invariant if counted == amount {
       if amount == 0 { day == from } else { calendar.is_open(day) }
     }
@@ -95,11 +97,36 @@ pub spec fn open_days(calendar: Calendar, from: Date, days: Int, direction: Dire
   open_days(calendar, from, days - 1, direction) + if is_open { 1 } else { 0 }
 }
 
-// The move ends on the first open day that it meets.
+// The move ends on the first open day that it meets, and lists the days before that.
 pub spec fn is_roll(calendar: Calendar, move: Move, direction: Direction) -> Bool {
-  distance(move.from, move.to, direction) >= 0
+  length = distance(move.from, move.to, direction)
+  length >= 0
     and is_closed_until(calendar, move.from, move.to, direction)
     and calendar.is_open(move.to)
+    and lists_closed_days(move.skipped, calendar, move.from, 0, length, direction)
+}
+
+// Of the days whose distance from `from` is in `low..high`, `skipped` has just those that aren't
+// open, nearest first. Each is known to be closed, so none is outside the calendar.
+spec fn lists_closed_days(
+  skipped: [ClosedDay],
+  calendar: Calendar,
+  from: Date,
+  low: Int,
+  high: Int,
+  direction: Direction,
+) -> Bool {
+  (every day in skipped {
+    calendar.is_closed(day) and low <= distance(from, day.date, direction) < high
+  })
+    and (every at in 1..skipped.size {
+      distance(skipped[at - 1].date, skipped[at].date, direction) > 0
+    })
+    and every date: Date {
+      if low <= distance(from, date, direction) < high and not calendar.is_open(date) {
+        any day in skipped { day.date == date }
+      }
+    }
 }
 
 spec fn is_closed_until(calendar: Calendar, from: Date, to: Date, direction: Direction) -> Bool {
@@ -114,15 +141,17 @@ pub spec fn least_days(period: Period) -> Int {
   if period.unit is :months { 28 * period.amount } else { period.amount }
 }
 
-// The move is exactly as long as the period.
+// The move is exactly as long as the period. Only a count of court days skips anything.
 pub spec fn spans(calendar: Calendar, move: Move, period: Period, direction: Direction) -> Bool {
   match period.unit {
-    :calendar_days => distance(move.from, move.to, direction) == period.amount
+    :calendar_days =>
+      distance(move.from, move.to, direction) == period.amount and move.skipped.is_empty()
     :court_days => spans_court_days(calendar, move, period.amount, direction)
     :months => {
       months = (move.to.year - move.from.year) * 12 + move.to.month - move.from.month
       months == (if direction is :forward { period.amount } else { -period.amount })
         and move.to.day == min(move.from.day, time.days_in_month(move.to.year, move.to.month))
+        and move.skipped.is_empty()
     }
   }
 }
@@ -136,5 +165,6 @@ spec fn spans_court_days(
   length = distance(move.from, move.to, direction)
   length >= amount
     and open_days(calendar, move.from, length, direction) == amount
+    and lists_closed_days(move.skipped, calendar, move.from, 1, length + 1, direction)
     and if amount == 0 { move.to == move.from } else { calendar.is_open(move.to) }
 }
