@@ -25,10 +25,14 @@ pub fn count(
   delivery: Delivery? = none,
 ) -> Counting? {
   claim if result is some(counting) {
-    counting.start == start
-      and counting.direction == direction
-      and counting.follows(period, delivery)
-      and counting.adds_up(calendar)
+    counting.is_right(calendar, start, period, direction, delivery)
+  }
+
+  // If there's any right way to count this within the calendar, its date is the one that's given.
+  claim every other: Counting {
+    if other.is_right(calendar, start, period, direction, delivery) {
+      result is some(counting) and counting.end == other.end
+    }
   }
 
   // The deadline is an open day, and it leaves at least as many days as the rule and the delivery
@@ -47,18 +51,49 @@ pub fn count(
   }
 
   try counting.add_step(calendar, :roll)
+  prove calendar.is_open(counting.end)
   counting
 }
 
 fn Counting.add_step(edit self, calendar: Calendar, take action: Action) -> ()? {
-  move = try match action {
-    :period(period) => advance(calendar, @end, period, @direction)
-    :delivery(delivery) => advance(calendar, @end, delivery.extra, @direction)
-    :roll => roll(calendar, @end, @direction)
-  }
-
+  move = try action.move_from(@end, calendar, @direction)
   @end = move.to
   @steps.push(Step { action, move })
+}
+
+fn Action.move_from(self, from: Date, calendar: Calendar, direction: Direction) -> Move? {
+  claim if result is some(move) {
+    move.from == from and Step { action: self, move }.is_right(calendar, direction)
+  }
+
+  claim every other: Step {
+    if other.action == self and other.move.from == from and other.is_right(calendar, direction) {
+      result is some(move) and move.to == other.move.to
+    }
+  } by {
+    match self {
+      :period(period) => step.only_one_span(calendar, other.move, period, direction)
+      :delivery(delivery) => step.only_one_span(calendar, other.move, delivery.extra, direction)
+      :roll => step.only_one_roll(calendar, other.move, direction)
+    }
+  }
+
+  match self {
+    :period(period) => advance(calendar, from, period, direction)
+    :delivery(delivery) => advance(calendar, from, delivery.extra, direction)
+    :roll => roll(calendar, from, direction)
+  }
+}
+
+pub spec fn Counting.is_right(
+  self,
+  calendar: Calendar,
+  start: Date,
+  period: Period,
+  direction: Direction,
+  delivery: Delivery?,
+) -> Bool {
+  @start == start and @direction == direction and @follows(period, delivery) and @adds_up(calendar)
 }
 
 // The steps are those that the rule and the delivery call for, in order.
@@ -77,13 +112,15 @@ pub spec fn Counting.adds_up(self, calendar: Calendar) -> Bool {
     and @steps[0].move.from == @start
     and @steps[@steps.size - 1].move.to == @end
     and (every at in 1..@steps.size { @steps[at].move.from == @steps[at - 1].move.to })
-    and every step in @steps {
-      match step.action {
-        :period(period) => spans(calendar, step.move, period, @direction)
-        :delivery(delivery) => spans(calendar, step.move, delivery.extra, @direction)
-        :roll => is_roll(calendar, step.move, @direction)
-      }
-    }
+    and every step in @steps { step.is_right(calendar, @direction) }
+}
+
+pub spec fn Step.is_right(self, calendar: Calendar, direction: Direction) -> Bool {
+  match @action {
+    :period(period) => spans(calendar, @move, period, direction)
+    :delivery(delivery) => spans(calendar, @move, delivery.extra, direction)
+    :roll => is_roll(calendar, @move, direction)
+  }
 }
 
 // Papers that take time to arrive never leave less time than the bare rule does.

@@ -227,6 +227,7 @@ spec fn is_chosen(chosen: Date?, choice: Choice, first: Date?, second: Date?) ->
     }
 }
 
+// A count is only said to leave the calendar if there's no right way to count it within it.
 spec fn Working.explains(
   self,
   term: Term,
@@ -242,18 +243,21 @@ spec fn Working.explains(
     return self is :needs_delivery(name) and name == event
   }
 
-  :counted(counting) = self else return self is :outside_calendar
   delivery = if count.delivery_of is some(event) {
     book.deliveries.get(case.methods[event])
   } else {
     none
   }
 
-  counting.start == start
-    and counting.direction == count.direction
-    and counting.follows(count.period, delivery)
-    and counting.adds_up(calendar)
-    and calendar.is_open(counting.end)
+  match self {
+    :counted(counting) => counting.is_right(
+      calendar, start, count.period, count.direction, delivery,
+    ) and calendar.is_open(counting.end)
+    :outside_calendar => every counting: Counting {
+      not counting.is_right(calendar, start, count.period, count.direction, delivery)
+    }
+    :copied(_) | :needs_date(_) | :needs_delivery(_) => false
+  }
 }
 
 // A deadline isn't affected by a date that its rule doesn't name.

@@ -2,6 +2,8 @@
 
 pub module
 
+part lemmas/step
+
 import time { Date }
 import ./calendar { Calendar, ClosedDay }
 
@@ -20,6 +22,7 @@ pub data Move { from: Date, to: Date, skipped: List<ClosedDay> = [] }
 // calendar ends first.
 pub fn roll(calendar: Calendar, from: Date, direction: Direction) -> Move? {
   claim if result is some(move) { move.from == from and is_roll(calendar, move, direction) }
+  claim (result is not none) == can_roll(calendar, from, direction)
 
   var day = from, skipped = List<ClosedDay>()
   loop {
@@ -45,6 +48,7 @@ pub fn advance(calendar: Calendar, from: Date, period: Period, direction: Direct
   }
 
   claim if result is some(move) { distance(from, move.to, direction) >= least_days(period) }
+  claim (result is not none) == can_advance(calendar, from, period, direction)
 
   match period.unit {
     :calendar_days => Move { from, to: try from.plus_days(period.amount * direction.sign) }
@@ -58,6 +62,8 @@ fn count_court_days(calendar: Calendar, from: Date, amount: Size, direction: Dir
     move.from == from and spans_court_days(calendar, move, amount, direction)
   }
 
+  claim (result is not none) == has_court_days(calendar, from, amount, direction)
+
   var day = from, counted = 0, skipped = List<ClosedDay>()
   while counted < amount {
     invariant 0 <= counted <= amount and distance(from, day, direction) == counted + skipped.size
@@ -66,6 +72,9 @@ fn count_court_days(calendar: Calendar, from: Date, amount: Size, direction: Dir
     invariant if counted == amount {
       if amount == 0 { day == from } else { calendar.is_open(day) }
     }
+
+    invariant counted + skipped.size == 0
+      or calendar.covers(day) and covers_next_day(calendar, from, direction)
 
     day = try day.plus_days(direction.sign)
     match calendar.status(day) {
@@ -167,4 +176,43 @@ spec fn spans_court_days(
     and open_days(calendar, move.from, length, direction) == amount
     and lists_closed_days(move.skipped, calendar, move.from, 1, length + 1, direction)
     and if amount == 0 { move.to == move.from } else { calendar.is_open(move.to) }
+}
+
+// The calendar covers this date, and has an open day on it or beyond it.
+pub spec fn can_roll(calendar: Calendar, from: Date, direction: Direction) -> Bool {
+  calendar.first <= from <= calendar.last and any day: Date {
+    distance(from, day, direction) >= 0 and calendar.is_open(day)
+  }
+}
+
+// Calendar days and months only have to end in the years 0 to 9999.
+pub spec fn can_advance(
+  calendar: Calendar,
+  from: Date,
+  period: Period,
+  direction: Direction,
+) -> Bool {
+  amount = if direction is :forward { period.amount } else { -period.amount }
+  match period.unit {
+    :calendar_days => -719_528 <= time.epoch_day(from) + amount <= 2_932_896
+    :months => 1 <= from.year * 12 + from.month + amount <= 10_000 * 12
+    :court_days => has_court_days(calendar, from, period.amount, direction)
+  }
+}
+
+// The calendar covers the first day that's counted, and has enough open days from there to its end.
+spec fn has_court_days(calendar: Calendar, from: Date, amount: Int, direction: Direction) -> Bool {
+  amount == 0
+    or covers_next_day(calendar, from, direction)
+      and open_days(calendar, from, days_left(calendar, from, direction), direction) >= amount
+}
+
+spec fn covers_next_day(calendar: Calendar, from: Date, direction: Direction) -> Bool {
+  near_end = if direction is :forward { calendar.first } else { calendar.last }
+  distance(from, near_end, direction) <= 1 <= days_left(calendar, from, direction)
+}
+
+// The days from this date to the end of the calendar.
+spec fn days_left(calendar: Calendar, from: Date, direction: Direction) -> Int {
+  distance(from, if direction is :forward { calendar.last } else { calendar.first }, direction)
 }
