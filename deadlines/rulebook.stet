@@ -2,8 +2,8 @@
 
 pub module
 
-import graph
 import ./counting { Delivery }
+import ./dependencies
 import ./step { Direction, Period }
 
 // Counts from an event or a deadline. `delivery_of` names the event whose delivery method adds
@@ -84,7 +84,14 @@ pub type Rulebook {
   pub readonly positions: Map<Text, Int>,  // Where each rule is in `rules`.
   pub readonly orders: List<Order>,  // Those that lead to a name come before those that leave it.
 }
-  where every at, rule in rules {
+  claim are_in_dependency_order(@rules, @positions, @events)
+
+pub spec fn are_in_dependency_order(
+  rules: [Rule],
+  positions: Map<Text, Int>,
+  events: Set<Text>,
+) -> Bool {
+  every at, rule in rules {
     positions.get(rule.name) == at
       and not events.has(rule.name)
       and every term in rule.formula.terms() {
@@ -94,17 +101,20 @@ pub type Rulebook {
             and rules[earlier].name == term.source())
       }
   }
+}
 
 pub fn Rulebook.new(draft: Draft) -> Rulebook fails RulesError {
-  var events = Set<Text>(), formulas = Map<Text, Formula>(), deliveries = Map<Text, Delivery>()
+  var events = Set<Text>(), numbers = Map<Text, Size>(), deliveries = Map<Text, Delivery>()
   for event in draft.events {
     if events.has(event) { fail :duplicate_name(event) }
     events.add(event)
   }
 
-  for rule in draft.rules {
-    if events.has(rule.name) or formulas.has(rule.name) { fail :duplicate_name(rule.name) }
-    formulas[rule.name] = rule.formula
+  for at, rule in draft.rules {
+    invariant are_numbered(draft.rules, at, numbers, events)
+
+    if events.has(rule.name) or numbers.has(rule.name) { fail :duplicate_name(rule.name) }
+    numbers[rule.name] = at
   }
 
   for delivery in draft.deliveries {
@@ -112,54 +122,122 @@ pub fn Rulebook.new(draft: Draft) -> Rulebook fails RulesError {
     deliveries[delivery.method] = delivery
   }
 
-  rules = in_dependency_order(events, formulas)
-  var positions = Map<Text, Int>()
-  for at, rule in rules { positions[rule.name] = at }
-  orders = in_time_order(draft.orders, name => events.has(name) or formulas.has(name))
+  (rules, positions) = in_dependency_order(draft.rules, numbers, events)
+  orders = in_time_order(draft.orders, numbers, events)
   Rulebook { events, deliveries, rules, positions, orders }
 }
 
-fn in_dependency_order(events: Set<Text>, formulas: Map<Text, Formula>) -> List<Rule>
-    fails RulesError {
-  var needs = List<(Text, Text)>()
-  for name, formula in formulas {
-    for term in formula.terms() {
-      source = term.source()
-      if formulas.has(source) {
-        needs.push((name, source))
-      } else if not events.has(source) {
-        fail :undefined(name, source)
-      } else if term is :deadline(_) {
-        fail :bare_event(name, source)
-      }
-
-      if term is :count(Count { delivery_of: some(event), .. }) and not events.has(event) {
-        fail :not_an_event(name, event)
-      }
-    }
-  }
-
-  match graph.dependency_order(formulas.keys(), needs) {
-    :sorted(names) => names.map(name => Rule { name, formula: formulas[name] })
-    :cycle(names) => fail :circular_rules(names)
-  }
+// `numbers` says where each of the first `done` rules is, and none has an event's name.
+spec fn are_numbered(
+  rules: [Rule],
+  done: Int,
+  numbers: Map<Text, Size>,
+  events: Set<Text>,
+) -> Bool {
+  done <= rules.size
+    and (every at in 0..done {
+      numbers.get(rules[at].name) == at and not events.has(rules[at].name)
+    })
+    and every name, at in numbers { at < done and rules[at].name == name }
 }
 
-fn in_time_order(orders: [Order], is_defined: fn(Str) -> Bool) -> List<Order> fails RulesError {
-  var names = Set<Text>()
-  for order in orders {
-    for name in [order.first, order.second] {
-      if not is_defined(name) { fail :undefined_in_order(name) }
-      names.add(name)
+// Returns the rules in order, and where each is.
+fn in_dependency_order(
+  rules: [Rule],
+  numbers: Map<Text, Size>,
+  events: Set<Text>,
+) -> (List<Rule>, Map<Text, Int>) fails RulesError {
+  proved require are_numbered(rules, rules.size, numbers, events)
+
+  claim if succeeds { are_in_dependency_order(result.0, result.1, events) }
+
+  var needs = List<List<Size>>()
+  for at, rule in rules {
+    invariant needs.size == at
+    invariant every done in 0..at { are_needs_of(needs[done], rules[done], numbers, events) }
+
+    needs.push(needs_of(rule, numbers, events))
+  }
+
+  sorted = dependencies.sort(needs) catch circle {
+    fail :circular_rules(circle.items.map(item => rules[item].name))
+  }
+
+  var positions = Map<Text, Int>()
+  for at, rule in rules {
+    invariant every done in 0..at { positions.get(rules[done].name) == sorted.ranks[done] }
+
+    positions[rule.name] = sorted.ranks[at]
+  }
+
+  (sorted.items.map(item => rules[item]), positions)
+}
+
+// The numbers of the rules that this one depends on.
+fn needs_of(rule: Rule, numbers: Map<Text, Size>, events: Set<Text>) -> List<Size>
+    fails RulesError {
+  claim if succeeds { are_needs_of(result, rule, numbers, events) }
+
+  var needs = List<Size>()
+  for term in rule.formula.terms() {
+    source = term.source()
+    if numbers.get(source) is some(number) {
+      needs.push(number)
+    } else if not events.has(source) {
+      fail :undefined(rule.name, source)
+    } else if term is :deadline(_) {
+      fail :bare_event(rule.name, source)
+    }
+
+    if term is :count(Count { delivery_of: some(event), .. }) and not events.has(event) {
+      fail :not_an_event(rule.name, event)
     }
   }
 
-  match graph.dependency_order(names.keys(), orders.map(order => (order.second, order.first))) {
-    :sorted(sorted) => {
-      var ranks = Map<Text, Int>()
-      for rank, name in sorted { ranks[name] = rank }
-      orders.sorted_by(order => ranks[order.first])
+  needs
+}
+
+spec fn are_needs_of(
+  needs: [Size],
+  rule: Rule,
+  numbers: Map<Text, Size>,
+  events: Set<Text>,
+) -> Bool {
+  (every term in rule.formula.terms() {
+    match numbers.get(term.source()) {
+      some(number) => needs.has(number)
+      none => term is :count(_) and events.has(term.source())
     }
-    :cycle(circle) => fail :circular_orders(circle)
+  })
+    and every need in needs {
+      any term in rule.formula.terms() { numbers.get(term.source()) == need }
+    }
+}
+
+fn in_time_order(orders: [Order], rule_numbers: Map<Text, Size>, events: Set<Text>) -> List<Order>
+    fails RulesError {
+  var names = List<Text>(), numbers = Map<Text, Size>(), needs = List<List<Size>>()
+  for order in orders {
+    invariant needs.size == names.size
+    invariant every _, number in numbers { number < names.size }
+    invariant every list in needs {
+      every need in list { need < needs.size }
+    }
+
+    for name in [order.first, order.second] {
+      if not events.has(name) and not rule_numbers.has(name) { fail :undefined_in_order(name) }
+      if numbers.has(name) { continue }
+      numbers[name] = names.size
+      names.push(name)
+      needs.push([])
+    }
+
+    needs[numbers[order.second]].push(numbers[order.first])
   }
+
+  sorted = dependencies.sort(needs) catch circle {
+    fail :circular_orders(circle.items.map(item => names[item]))
+  }
+
+  orders.sorted_by(order => sorted.ranks[numbers[order.first]])
 }
