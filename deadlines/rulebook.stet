@@ -85,6 +85,13 @@ pub type Rulebook {
   pub readonly orders: List<Order>,  // Those that lead to a name come before those that leave it.
 }
   claim are_in_dependency_order(@rules, @positions, @events)
+  claim are_in_time_order(@orders)
+
+pub spec fn are_in_time_order(orders: [Order]) -> Bool {
+  every at, order in orders {
+    every later in at..orders.size { orders[later].second != order.first }
+  }
+}
 
 pub spec fn are_in_dependency_order(
   rules: [Rule],
@@ -104,8 +111,18 @@ pub spec fn are_in_dependency_order(
 }
 
 pub fn Rulebook.new(draft: Draft) -> Rulebook fails RulesError {
+  // Nothing is dropped, changed or made up.
+  claim if succeeds {
+    has_just(result.events, draft.events)
+      and has_just_methods(result.deliveries, draft.deliveries)
+      and have_same_rules(result.rules, draft.rules)
+      and is_permutation(result.orders, draft.orders)
+  }
+
   var events = Set<Text>(), numbers = Map<Text, Size>(), deliveries = Map<Text, Delivery>()
-  for event in draft.events {
+  for at, event in draft.events {
+    invariant has_just(events, draft.events[..at])
+
     if events.has(event) { fail :duplicate_name(event) }
     events.add(event)
   }
@@ -117,7 +134,9 @@ pub fn Rulebook.new(draft: Draft) -> Rulebook fails RulesError {
     numbers[rule.name] = at
   }
 
-  for delivery in draft.deliveries {
+  for at, delivery in draft.deliveries {
+    invariant has_just_methods(deliveries, draft.deliveries[..at])
+
     if deliveries.has(delivery.method) { fail :duplicate_method(delivery.method) }
     deliveries[delivery.method] = delivery
   }
@@ -125,6 +144,19 @@ pub fn Rulebook.new(draft: Draft) -> Rulebook fails RulesError {
   (rules, positions) = in_dependency_order(draft.rules, numbers, events)
   orders = in_time_order(draft.orders, numbers, events)
   Rulebook { events, deliveries, rules, positions, orders }
+}
+
+pub spec fn has_just(events: Set<Text>, listed: [Text]) -> Bool {
+  (every event in listed { events.has(event) }) and every event in events { listed.has(event) }
+}
+
+pub spec fn has_just_methods(deliveries: Map<Text, Delivery>, listed: [Delivery]) -> Bool {
+  (every delivery in listed { deliveries.get(delivery.method) == delivery })
+    and every method, delivery in deliveries { delivery.method == method and listed.has(delivery) }
+}
+
+pub spec fn have_same_rules(rules: [Rule], listed: [Rule]) -> Bool {
+  (every rule in listed { rules.has(rule) }) and every rule in rules { listed.has(rule) }
 }
 
 // `numbers` says where each of the first `done` rules is, and none has an event's name.
@@ -150,6 +182,7 @@ fn in_dependency_order(
   proved require are_numbered(rules, rules.size, numbers, events)
 
   claim if succeeds { are_in_dependency_order(result.0, result.1, events) }
+  claim if succeeds { have_same_rules(result.0, rules) }
 
   var needs = List<List<Size>>()
   for at, rule in rules {
@@ -216,8 +249,17 @@ spec fn are_needs_of(
 
 fn in_time_order(orders: [Order], rule_numbers: Map<Text, Size>, events: Set<Text>) -> List<Order>
     fails RulesError {
+  claim if succeeds { is_permutation(result, orders) and are_in_time_order(result) }
+
   var names = List<Text>(), numbers = Map<Text, Size>(), needs = List<List<Size>>()
-  for order in orders {
+  for at, order in orders {
+    invariant every done in 0..at {
+      numbers.get(orders[done].first) is some(first)
+        and numbers.get(orders[done].second) is some(second)
+        and second < needs.size
+        and needs[second].has(first)
+    }
+
     invariant needs.size == names.size
     invariant every _, number in numbers { number < names.size }
     invariant every list in needs {
@@ -237,6 +279,10 @@ fn in_time_order(orders: [Order], rule_numbers: Map<Text, Size>, events: Set<Tex
 
   sorted = dependencies.sort(needs) catch circle {
     fail :circular_orders(circle.items.map(item => names[item]))
+  }
+
+  prove every order in orders {
+    sorted.ranks[numbers[order.first]] < sorted.ranks[numbers[order.second]]
   }
 
   orders.sorted_by(order => sorted.ranks[numbers[order.first]])
