@@ -76,6 +76,54 @@ fn loop_text(names: [Text], link: Str) -> Text {
   "{names[0]} {link} {(names[1..] + names[..1]).join(", which {link} ")}"
 }
 
+// The draft really has this fault.
+pub spec fn RulesError.is_true_of(self, draft: Draft) -> Bool {
+  match self {
+    :duplicate_name(name) =>
+      draft.events.count_of(name) + draft.rules.count(rule => rule.name == name) >= 2
+    :duplicate_method(method) => draft.deliveries.count(each => each.method == method) >= 2
+    :undefined(rule, name) => draft.has_dependency(rule, name) and not draft.defines(name)
+    :not_an_event(rule, name) => not draft.events.has(name) and any each in draft.rules {
+      each.name == rule
+        and any term in each.formula.terms() { term is :count(count) and count.delivery_of == name }
+    }
+    :bare_event(rule, name) => draft.events.has(name) and any each in draft.rules {
+      each.name == rule
+        and any term in each.formula.terms() { term is :deadline(used) and used == name }
+    }
+    :circular_rules(names) => are_distinct(names)
+      and names.size > 0
+      and (every at in 1..names.size { draft.has_dependency(names[at - 1], names[at]) })
+      and draft.has_dependency(names[names.size - 1], names[0])
+    :undefined_in_order(name) => not draft.defines(name)
+      and any order in draft.orders { order.first == name or order.second == name }
+    :circular_orders(names) => are_distinct(names)
+      and names.size > 0
+      and (every at in 1..names.size { draft.has_order(names[at], names[at - 1]) })
+      and draft.has_order(names[0], names[names.size - 1])
+  }
+}
+
+spec fn Draft.defines(self, name: Text) -> Bool {
+  @events.has(name) or any rule in @rules { rule.name == name }
+}
+
+spec fn Draft.has_dependency(self, name: Text, source: Text) -> Bool {
+  any rule in @rules {
+    rule.name == name and any term in rule.formula.terms() { term.source() == source }
+  }
+}
+
+spec fn Draft.has_order(self, first: Text, second: Text) -> Bool {
+  any order in @orders { order.first == first and order.second == second }
+}
+
+spec fn are_distinct(names: [Text]) -> Bool {
+  every at in 0..names.size {
+    every earlier in 0..at { names[earlier] != names[at] }
+  }
+}
+
 // Each rule has a name of its own, and needs only events and the rules before it.
 pub type Rulebook {
   pub readonly events: Set<Text>,
@@ -119,6 +167,9 @@ pub fn Rulebook.new(draft: Draft) -> Rulebook fails RulesError {
       and is_permutation(result.orders, draft.orders)
   }
 
+  // Rules are only refused for a fault that they have, and a circle is told by its own names.
+  claim if fails error { error.is_true_of(draft) }
+
   var events = Set<Text>(), numbers = Map<Text, Size>(), deliveries = Map<Text, Delivery>()
   for at, event in draft.events {
     invariant has_just(events, draft.events[..at])
@@ -141,8 +192,8 @@ pub fn Rulebook.new(draft: Draft) -> Rulebook fails RulesError {
     deliveries[delivery.method] = delivery
   }
 
-  (rules, positions) = in_dependency_order(draft.rules, numbers, events)
-  orders = in_time_order(draft.orders, numbers, events)
+  (rules, positions) = in_dependency_order(draft, numbers, events)
+  orders = in_time_order(draft, numbers, events)
   Rulebook { events, deliveries, rules, positions, orders }
 }
 
@@ -175,21 +226,32 @@ spec fn are_numbered(
 
 // Returns the rules in order, and where each is.
 fn in_dependency_order(
-  rules: [Rule],
+  draft: Draft,
   numbers: Map<Text, Size>,
   events: Set<Text>,
 ) -> (List<Rule>, Map<Text, Int>) fails RulesError {
-  proved require are_numbered(rules, rules.size, numbers, events)
+  proved require has_just(events, draft.events)
+  proved require are_numbered(draft.rules, draft.rules.size, numbers, events)
 
   claim if succeeds { are_in_dependency_order(result.0, result.1, events) }
-  claim if succeeds { have_same_rules(result.0, rules) }
+  claim if succeeds { have_same_rules(result.0, draft.rules) }
+  claim if fails error { error.is_true_of(draft) }
 
+  rules = draft.rules
   var needs = List<List<Size>>()
   for at, rule in rules {
     invariant needs.size == at
-    invariant every done in 0..at { are_needs_of(needs[done], rules[done], numbers, events) }
+    invariant every done in 0..at {
+      are_needs_of(needs[done], rules[done].formula.terms(), numbers, events)
+    }
 
     needs.push(needs_of(rule, numbers, events))
+  }
+
+  prove every item, list in needs {
+    every need in list {
+      need < rules.size and draft.has_dependency(rules[item].name, rules[need].name)
+    }
   }
 
   sorted = dependencies.sort(needs) catch circle {
@@ -209,10 +271,16 @@ fn in_dependency_order(
 // The numbers of the rules that this one depends on.
 fn needs_of(rule: Rule, numbers: Map<Text, Size>, events: Set<Text>) -> List<Size>
     fails RulesError {
-  claim if succeeds { are_needs_of(result, rule, numbers, events) }
+  claim if succeeds { are_needs_of(result, rule.formula.terms(), numbers, events) }
+  claim if fails error {
+    any term in rule.formula.terms() { is_fault_of(error, rule.name, term, numbers, events) }
+  }
 
   var needs = List<Size>()
-  for term in rule.formula.terms() {
+  terms = rule.formula.terms()
+  for at, term in terms {
+    invariant are_needs_of(needs, terms[..at], numbers, events)
+
     source = term.source()
     if numbers.get(source) is some(number) {
       needs.push(number)
@@ -230,27 +298,53 @@ fn needs_of(rule: Rule, numbers: Map<Text, Size>, events: Set<Text>) -> List<Siz
   needs
 }
 
-spec fn are_needs_of(
-  needs: [Size],
-  rule: Rule,
+spec fn is_fault_of(
+  error: RulesError,
+  rule: Text,
+  term: Term,
   numbers: Map<Text, Size>,
   events: Set<Text>,
 ) -> Bool {
-  (every term in rule.formula.terms() {
+  match error {
+    :undefined(of, name) =>
+      of == rule and name == term.source() and not numbers.has(name) and not events.has(name)
+    :bare_event(of, name) =>
+      of == rule and term is :deadline(used) and used == name and events.has(name)
+    :not_an_event(of, name) =>
+      of == rule and term is :count(count) and count.delivery_of == name and not events.has(name)
+    else => false
+  }
+}
+
+spec fn are_needs_of(
+  needs: [Size],
+  terms: [Term],
+  numbers: Map<Text, Size>,
+  events: Set<Text>,
+) -> Bool {
+  (every term in terms {
     match numbers.get(term.source()) {
       some(number) => needs.has(number)
       none => term is :count(_) and events.has(term.source())
     }
   })
     and every need in needs {
-      any term in rule.formula.terms() { numbers.get(term.source()) == need }
+      any term in terms { numbers.get(term.source()) == need }
     }
 }
 
-fn in_time_order(orders: [Order], rule_numbers: Map<Text, Size>, events: Set<Text>) -> List<Order>
+fn in_time_order(draft: Draft, rule_numbers: Map<Text, Size>, events: Set<Text>) -> List<Order>
     fails RulesError {
-  claim if succeeds { is_permutation(result, orders) and are_in_time_order(result) }
+  proved require has_just(events, draft.events)
+  proved require are_numbered(draft.rules, draft.rules.size, rule_numbers, events)
 
+  claim if succeeds {
+    is_permutation(result, draft.orders) and are_in_time_order(result)
+  }
+
+  claim if fails error { error.is_true_of(draft) }
+
+  orders = draft.orders
   var names = List<Text>(), numbers = Map<Text, Size>(), needs = List<List<Size>>()
   for at, order in orders {
     invariant every done in 0..at {
@@ -261,9 +355,12 @@ fn in_time_order(orders: [Order], rule_numbers: Map<Text, Size>, events: Set<Tex
     }
 
     invariant needs.size == names.size
-    invariant every _, number in numbers { number < names.size }
-    invariant every list in needs {
-      every need in list { need < needs.size }
+    invariant every name, number in numbers { number < names.size and names[number] == name }
+    invariant every number, name in names { numbers.get(name) == number }
+    invariant every item, list in needs {
+      every need in list {
+        need < needs.size and draft.has_order(names[need], names[item])
+      }
     }
 
     for name in [order.first, order.second] {
