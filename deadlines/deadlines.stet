@@ -93,6 +93,10 @@ pub fn derive(calendar: Calendar, book: Rulebook, case: Case) -> Schedule fails 
       }
   }
 
+  claim if succeeds {
+    every conflict in result.conflicts { conflict.is_true(book.orders, result.dates) }
+  }
+
   case.check(book)
   var dates = case.dates, deadlines = List<Deadline>()
   for at, rule in book.rules {

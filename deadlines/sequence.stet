@@ -2,6 +2,8 @@
 
 pub module
 
+part lemmas/sequence
+
 import time { Date }
 import ./rulebook { Order, Rulebook }
 
@@ -12,7 +14,7 @@ pub data Conflict { first: Dated, second: Dated, least_days: Int, through: Text?
 pub data Dated { name: Text, date: Date }
 
 // Something can't be sooner than `days` after `origin`.
-data Floor { origin: Dated, days: Int }
+data Floor { origin: Dated, days: Size }
 
 fn Floor.day_number(self) -> Int { @origin.date.day_number() + @days }
 
@@ -27,8 +29,21 @@ pub fn find_conflicts(book: Rulebook, dates: Map<Text, Date>) -> List<Conflict> 
     if is_possible(days, book.orders, dates) { result.is_empty() }
   }
 
+  // Each conflict is true in every detail, whatever else is broken.
+  claim every conflict in result { conflict.is_true(book.orders, dates) }
+
   var floors = Map<Text, Floor>(), conflicts = List<Conflict>()
+
+  // The orders that gave each floor.
+  spec var chains = SpecMap<Text, Chain>()
   for at, order in book.orders {
+    invariant every conflict in conflicts { conflict.is_true(book.orders, dates) }
+    invariant every name, floor in floors {
+      floor.days <= at
+        and chains.get(name) is some(chain)
+        and gives_floor(chain, name, floor, book.orders, dates)
+    }
+
     invariant every done in 0..at { is_reported_if_broken(book.orders[done], dates, conflicts) }
     invariant every days: Map<Text, Int> {
       if is_possible(days, book.orders, dates) {
@@ -44,6 +59,9 @@ pub fn find_conflicts(book: Rulebook, dates: Map<Text, Date>) -> List<Conflict> 
     }
 
     if not order.allows_same_day { floor.days += 1 }
+    spec lead = if dates.has(order.first) { Chain { orders: [] } } else { chains[order.first] }
+    spec chain = Chain { orders: lead.orders + [order] }
+    prove gives_floor(chain, order.second, floor, book.orders, dates)
     if dates.get(order.second) is some(date) {
       if date.day_number() < floor.day_number() {
         conflicts.push(Conflict {
@@ -56,6 +74,7 @@ pub fn find_conflicts(book: Rulebook, dates: Map<Text, Date>) -> List<Conflict> 
     } else if floors.get(order.second) is not some(known)
         or known.day_number() < floor.day_number() {
       floors[order.second] = floor
+      spec chains = chains.with_entry(order.second, chain)
     }
   }
 
@@ -83,5 +102,44 @@ pub spec fn is_possible(days: Map<Text, Int>, orders: [Order], dates: Map<Text, 
       days.has(order.first)
         and days.has(order.second)
         and keeps(order, days[order.first], days[order.second])
+    }
+}
+
+// Orders that follow on from each other, by way of names that have no date.
+pub spec data Chain { orders: List<Order> }
+
+pub spec fn Chain.links(
+  self,
+  first: Text,
+  second: Text,
+  orders: [Order],
+  dates: Map<Text, Date>,
+) -> Bool {
+  @orders.size > 0
+    and @orders[0].first == first
+    and @orders[@orders.size - 1].second == second
+    and (every order in @orders { orders.has(order) })
+    and every at in 1..@orders.size {
+      @orders[at].first == @orders[at - 1].second and not dates.has(@orders[at].first)
+    }
+}
+
+// How far apart the chain's ends have to be.
+pub spec fn Chain.least_days(self) -> Int { @orders.count(order => not order.allows_same_day) }
+
+// The last name between the chain's ends.
+pub spec fn Chain.through(self) -> Text? {
+  if @orders.size > 1 { @orders[@orders.size - 1].first } else { none }
+}
+
+// The conflict gives the case's own dates, and they're closer than some chain of orders allows.
+pub spec fn Conflict.is_true(self, orders: [Order], dates: Map<Text, Date>) -> Bool {
+  dates.get(@first.name) == @first.date
+    and dates.get(@second.name) == @second.date
+    and time.epoch_day(@second.date) - time.epoch_day(@first.date) < @least_days
+    and any chain: Chain {
+      chain.links(@first.name, @second.name, orders, dates)
+        and chain.least_days() == @least_days
+        and chain.through() == @through
     }
 }
