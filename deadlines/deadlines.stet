@@ -93,8 +93,12 @@ pub fn derive(calendar: Calendar, book: Rulebook, case: Case) -> Schedule fails 
       }
   }
 
+  // Each conflict is true, and none is missed because a date between its two is unknown.
   claim if succeeds {
-    every conflict in result.conflicts { conflict.is_true(book.orders, result.dates) }
+    (every conflict in result.conflicts { conflict.is_true(book.orders, result.dates) })
+      and every chain: sequence.Chain {
+        chain.is_reported_if_broken(book.orders, result.dates, result.conflicts)
+      }
   }
 
   case.check(book)

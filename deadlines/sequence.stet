@@ -32,11 +32,15 @@ pub fn find_conflicts(book: Rulebook, dates: Map<Text, Date>) -> List<Conflict> 
   // Each conflict is true in every detail, whatever else is broken.
   claim every conflict in result { conflict.is_true(book.orders, dates) }
 
+  // Orders that are broken by way of unknown dates are reported too.
+  claim every chain: Chain { chain.is_reported_if_broken(book.orders, dates, result) }
+
   var floors = Map<Text, Floor>(), conflicts = List<Conflict>()
 
   // The orders that gave each floor.
   spec var chains = SpecMap<Text, Chain>()
   for at, order in book.orders {
+    invariant every done in 0..at { is_followed(book.orders[done], dates, floors, conflicts) }
     invariant every conflict in conflicts { conflict.is_true(book.orders, dates) }
     invariant every name, floor in floors {
       floor.days <= at
@@ -76,6 +80,10 @@ pub fn find_conflicts(book: Rulebook, dates: Map<Text, Date>) -> List<Conflict> 
       floors[order.second] = floor
       spec chains = chains.with_entry(order.second, chain)
     }
+  }
+
+  prove every chain: Chain { chain.is_reported_if_broken(book.orders, dates, conflicts) } by {
+    chain_is_followed(chain, book.orders, dates, floors, conflicts)
   }
 
   conflicts
@@ -142,4 +150,27 @@ pub spec fn Conflict.is_true(self, orders: [Order], dates: Map<Text, Date>) -> B
         and chain.least_days() == @least_days
         and chain.through() == @through
     }
+}
+
+// If the chain's ends are too close, a conflict names its last step, and asks for at least as late
+// a date. That conflict may begin at another name, whose chain asks for more.
+pub spec fn Chain.is_reported_if_broken(
+  self,
+  orders: [Order],
+  dates: Map<Text, Date>,
+  conflicts: [Conflict],
+) -> Bool {
+  if @orders.is_empty() { return true }
+  (first, second) = (@orders[0].first, @orders[@orders.size - 1].second)
+  (some(start), some(end)) = (dates.get(first), dates.get(second)) else return true
+  soonest = time.epoch_day(start) + @least_days()
+  if @links(first, second, orders, dates) and time.epoch_day(end) < soonest {
+    any conflict in conflicts { conflict.asks_for(second, @through(), soonest) }
+  } else {
+    true
+  }
+}
+
+spec fn Conflict.asks_for(self, name: Text, through: Text?, day: Int) -> Bool {
+  @second.name == name and @through == through and time.epoch_day(@first.date) + @least_days >= day
 }
