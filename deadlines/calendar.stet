@@ -57,3 +57,12 @@ pub spec fn Calendar.is_open(self, date: Date) -> Bool {
 pub spec fn Calendar.is_closed(self, day: ClosedDay) -> Bool {
   @first <= day.date <= @last and not @is_open(day.date) and day.holiday == @holidays.get(day.date)
 }
+
+// This calendar covers every day that the other does, and agrees with it about those.
+pub spec fn Calendar.extends(self, other: Calendar) -> Bool {
+  @first <= other.first and other.last <= @last and every date: Date {
+    if other.first <= date <= other.last {
+      @is_open(date) == other.is_open(date) and @holidays.get(date) == other.holidays.get(date)
+    }
+  }
+}

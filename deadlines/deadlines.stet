@@ -2,11 +2,14 @@
 
 pub module
 
+part lemmas/deadlines
+
 import time { Date }
 import ./calendar { Calendar }
 import ./counting { Counting, Delivery }
 import ./rulebook { Choice, Formula, Rule, Rulebook, Term }
 import ./sequence { Conflict, find_conflicts }
+import ./step
 
 // What's known of a case's events, by name. An event may have a delivery method and no date yet, as
 // when a notice is going to be mailed.
@@ -42,6 +45,31 @@ pub fn Working.date(self) -> Date? {
 
 // There's a working for each of the rule's terms.
 pub data Deadline { rule: Rule, date: Date?, workings: List<Working> }
+
+// What's already certain of a deadline that has no date yet.
+pub type Limit = no_later_than(Date) | no_earlier_than(Date)
+
+// One known side of a choice already limits the deadline. `limits_are_kept` proves that it does.
+pub fn Deadline.limit(self) -> Limit? {
+  claim (result is not none)
+    == (@date is none
+      and @rule.formula is :choice(_, _, _)
+      and @workings.size == 2
+      and (@workings[0].date() is none) != (@workings[1].date() is none))
+
+  if @date is not none { return none }
+  :choice(choice, _, _) = @rule.formula else return none
+  [first, second] = @workings else return none
+  known = match (first.date(), second.date()) {
+    (some(date), none) | (none, some(date)) => date
+    else => return none
+  }
+
+  match choice {
+    :earlier => :no_later_than(known)
+    :later => :no_earlier_than(known)
+  }
+}
 
 pub data Schedule {
   deadlines: List<Deadline>,  // One for each rule, in the rulebook's order.
@@ -201,6 +229,42 @@ fn work_out(term: Term, calendar: Calendar, book: Rulebook, case: Case, source: 
   )
 }
 
+// As more of a case is entered, or the calendar is made longer, no date that was given changes, and
+// a deadline that gets its date keeps to the limit that it had.
+pub proof fn limits_are_kept(
+  book: Rulebook,
+  calendar: Calendar,
+  case: Case,
+  longer: Calendar,
+  fuller: Case,
+) {
+  require longer.extends(calendar) and fuller.extends(case)
+
+  claim if derive(calendar, book, case) returns now and derive(longer, book, fuller) returns later {
+    every deadline in now.deadlines { deadline.is_kept_by(later.dates.get(deadline.rule.name)) }
+  }
+
+  if derive(calendar, book, case) returns now and derive(longer, book, fuller) returns later {
+    all_are_kept(book.rules.size, book, calendar, case, now, longer, fuller, later)
+  }
+}
+
+// All that was entered in the other case is the same in this one.
+pub spec fn Case.extends(self, other: Case) -> Bool {
+  (every event, date in other.dates { @dates.get(event) == date })
+    and every event, method in other.methods { @methods.get(event) == method }
+}
+
+pub spec fn Deadline.is_kept_by(self, final: Date?) -> Bool {
+  if @date is not none { return final == @date }
+  date = final else return true
+  match @limit() {
+    some(:no_later_than(latest)) => date <= latest
+    some(:no_earlier_than(earliest)) => date >= earliest
+    none => true
+  }
+}
+
 pub spec fn Case.fits(self, book: Rulebook) -> Bool {
   (every event, _ in @dates { book.events.has(event) })
     and every event, method in @methods { book.events.has(event) and book.deliveries.has(method) }
@@ -260,27 +324,16 @@ spec fn Working.explains(
   match self {
     :counted(counting) => counting.is_right(
       calendar, start, count.period, count.direction, delivery,
-    ) and calendar.is_open(counting.end)
+    )
+      and calendar.is_open(counting.end)
+      and every other: Counting {
+        if other.is_right(calendar, start, count.period, count.direction, delivery) {
+          other.end == counting.end
+        }
+      }
     :outside_calendar => every counting: Counting {
       not counting.is_right(calendar, start, count.period, count.direction, delivery)
     }
     :copied(_) | :needs_date(_) | :needs_delivery(_) => false
   }
-}
-
-// A deadline isn't affected by a date that its rule doesn't name.
-proof fn still_follows(
-  deadline: Deadline,
-  calendar: Calendar,
-  book: Rulebook,
-  case: Case,
-  before: Map<Text, Date>,
-  after: Map<Text, Date>,
-) {
-  require deadline.follows_rule(calendar, book, case, before)
-  require every term in deadline.rule.formula.terms() {
-    after.get(term.source()) == before.get(term.source())
-  }
-
-  claim deadline.follows_rule(calendar, book, case, after)
 }

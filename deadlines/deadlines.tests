@@ -75,3 +75,12 @@ test "a case can only name the rules' events and methods" {
   expect derive(court(), book(), case_of([("answer", "2027-02-01")])) fails :unknown_event("answer")
   expect derive(court(), book(), case_of([], method: "fax")) fails :unknown_method("served", "fax")
 }
+
+test "one known side of a choice is a limit, until the other is known" {
+  hearing = ("hearing", "2027-03-01")
+  limits = derive(court(), book(), case_of([hearing])).deadlines.filter_map(each => each.limit())
+  expect limits == [:no_later_than(date("2027-02-19")), :no_earlier_than(date("2027-02-19"))]
+
+  case = each(case_of([]), case_of([hearing, ("served", "2027-02-01")]))
+  expect derive(court(), book(), case).deadlines.all(each => each.limit() is none)
+}

@@ -52,14 +52,12 @@ fn deadline_lines(deadline: Deadline, calendar: Calendar) -> List<Text> {
   written
 }
 
-// One known side of a choice already limits the deadline, which a paralegal has to see.
 fn verdict(deadline: Deadline) -> Text {
   if deadline.date is some(date) { return day_text(date) }
-  :choice(choice, _, _) = deadline.rule.formula else return "unknown"
-  [known] = deadline.workings.filter_map(working => working.date()) else return "unknown"
-  match choice {
-    :earlier => "unknown, but no later than {day_text(known)}"
-    :later => "unknown, but no earlier than {day_text(known)}"
+  match deadline.limit() {
+    some(:no_later_than(date)) => "unknown, but no later than {day_text(date)}"
+    some(:no_earlier_than(date)) => "unknown, but no earlier than {day_text(date)}"
+    none => "unknown"
   }
 }
 

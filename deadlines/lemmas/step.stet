@@ -67,3 +67,49 @@ proof fn open_day_is_counted(
   prove shifted(from, more, direction) == far
   open_days_only_grow(calendar, from, fewer, more - 1, direction)
 }
+
+// A move that's right only looks at days that the calendar covers, so a longer one can't upset it.
+pub proof fn stays_right(calendar: Calendar, longer: Calendar, move: Move, direction: Direction) {
+  require longer.extends(calendar)
+
+  claim if is_roll(calendar, move, direction) { is_roll(longer, move, direction) }
+  claim every period: Period {
+    if spans(calendar, move, period, direction) { spans(longer, move, period, direction) }
+  }
+
+  length = distance(move.from, move.to, direction)
+  if length >= 0
+      and lists_closed_days(move.skipped, calendar, move.from, 1, length + 1, direction) {
+    same_open_days(calendar, longer, move, length, direction)
+  }
+}
+
+proof fn same_open_days(
+  calendar: Calendar,
+  longer: Calendar,
+  move: Move,
+  days: Int,
+  direction: Direction,
+) {
+  require longer.extends(calendar)
+  require 0 <= days <= distance(move.from, move.to, direction)
+  require lists_closed_days(
+    move.skipped,
+    calendar,
+    move.from,
+    1,
+    distance(move.from, move.to, direction) + 1,
+    direction,
+  )
+  decreases days
+
+  claim open_days(longer, move.from, days, direction)
+    == open_days(calendar, move.from, days, direction)
+
+  if days > 0 {
+    same_open_days(calendar, longer, move, days - 1, direction)
+    day = shifted(move.from, days, direction)
+    prove distance(move.from, day, direction) == days
+    prove calendar.first <= day <= calendar.last
+  }
+}

@@ -1,0 +1,114 @@
+// Lemmas about how deadlines depend on the dates before them.
+
+part of deadlines
+
+// A deadline isn't affected by a date that its rule doesn't name.
+proof fn still_follows(
+  deadline: Deadline,
+  calendar: Calendar,
+  book: Rulebook,
+  case: Case,
+  before: Map<Text, Date>,
+  after: Map<Text, Date>,
+) {
+  require deadline.follows_rule(calendar, book, case, before)
+  require every term in deadline.rule.formula.terms() {
+    after.get(term.source()) == before.get(term.source())
+  }
+
+  claim deadline.follows_rule(calendar, book, case, after)
+}
+
+// What `derive` claims of its deadlines.
+spec fn Schedule.is_derived(self, calendar: Calendar, book: Rulebook, case: Case) -> Bool {
+  @deadlines.size == book.rules.size
+    and (every event in book.events { @dates.get(event) == case.dates.get(event) })
+    and every at, deadline in @deadlines {
+      deadline.rule == book.rules[at]
+        and @dates.get(deadline.rule.name) == deadline.date
+        and deadline.follows_rule(calendar, book, case, @dates)
+    }
+}
+
+// By induction on the rules, since each needs only events and those before it.
+proof fn all_are_kept(
+  done: Int,
+  book: Rulebook,
+  calendar: Calendar,
+  case: Case,
+  now: Schedule,
+  longer: Calendar,
+  fuller: Case,
+  later: Schedule,
+) {
+  require longer.extends(calendar) and fuller.extends(case)
+  require now.is_derived(calendar, book, case) and later.is_derived(longer, book, fuller)
+  require 0 <= done <= book.rules.size
+  decreases done
+
+  claim every at in 0..done { now.deadlines[at].is_kept_by(later.deadlines[at].date) }
+
+  if done > 0 {
+    all_are_kept(done - 1, book, calendar, case, now, longer, fuller, later)
+    (before, after) = (now.deadlines[done - 1], later.deadlines[done - 1])
+    terms = book.rules[done - 1].formula.terms()
+    prove every term in terms {
+      if now.dates.has(term.source()) {
+        later.dates.get(term.source()) == now.dates.get(term.source())
+      }
+    }
+
+    prove every at, term in terms {
+      if before.workings[at].date() is some(date) { after.workings[at].date() == date }
+    } by {
+      working_is_kept(
+        term,
+        book,
+        calendar,
+        case,
+        now.dates.get(term.source()),
+        before.workings[at],
+        longer,
+        fuller,
+        after.workings[at],
+      )
+    }
+
+    prove before.is_kept_by(after.date)
+  }
+}
+
+proof fn working_is_kept(
+  term: Term,
+  book: Rulebook,
+  calendar: Calendar,
+  case: Case,
+  source: Date?,
+  before: Working,
+  longer: Calendar,
+  fuller: Case,
+  after: Working,
+) {
+  require longer.extends(calendar) and fuller.extends(case)
+  require before.explains(term, calendar, book, case, source)
+
+  claim if before.date() is some(date) {
+    source is not none
+      and if after.explains(term, longer, book, fuller, source) { after.date() == date }
+  }
+
+  if before is :counted(counted) and term is :count(count) and source is some(start) {
+    delivery = if count.delivery_of is some(event) and case.methods.get(event) is some(method) {
+      book.deliveries.get(method)
+    } else {
+      none
+    }
+
+    prove counted.is_right(calendar, start, count.period, count.direction, delivery)
+    prove every each in counted.steps { each.is_right(longer, count.direction) } by {
+      step.stays_right(calendar, longer, each.move, count.direction)
+    }
+
+    prove counted.is_right(longer, start, count.period, count.direction, delivery)
+  }
+}
