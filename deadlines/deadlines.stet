@@ -2,6 +2,9 @@
 
 pub module
 
+must not panic
+must terminate
+
 part lemmas/deadlines
 
 import time { Date }
@@ -45,6 +48,7 @@ pub fn Working.date(self) -> Date? {
 
 // There's a working for each of the rule's terms.
 pub data Deadline { rule: Rule, date: Date?, workings: List<Working> }
+  where workings.size == if rule.formula is :single(_) { 1 } else { 2 }
 
 // What's already certain of a deadline that has no date yet.
 pub type Limit = no_later_than(Date) | no_earlier_than(Date)
@@ -54,13 +58,11 @@ pub fn Deadline.limit(self) -> Limit? {
   claim (result is not none)
     == (@date is none
       and @rule.formula is :choice(_, _, _)
-      and @workings.size == 2
       and (@workings[0].date() is none) != (@workings[1].date() is none))
 
   if @date is not none { return none }
   :choice(choice, _, _) = @rule.formula else return none
-  [first, second] = @workings else return none
-  known = match (first.date(), second.date()) {
+  known = match (@workings[0].date(), @workings[1].date()) {
     (some(date), none) | (none, some(date)) => date
     else => return none
   }
@@ -188,6 +190,8 @@ fn apply(
   case: Case,
   dates: Map<Text, Date>,
 ) -> Deadline {
+  proved require case.fits(book)
+
   claim result.rule == rule and result.follows_rule(calendar, book, case, dates)
 
   match rule.formula {
@@ -212,6 +216,8 @@ fn choose(choice: Choice, first: Date?, second: Date?) -> Date? {
 
 // `source` is the date of what the term depends on.
 fn work_out(term: Term, calendar: Calendar, book: Rulebook, case: Case, source: Date?) -> Working {
+  proved require case.fits(book)
+
   claim result.explains(term, calendar, book, case, source)
 
   start = source else return :needs_date(term.source())

@@ -23,8 +23,6 @@ pub fn sort(needs: [List<Size>]) -> Sorted fails Circle {
 
   claim if succeeds { result.is_right(needs) }
   claim if fails circle { circle.is_in(needs) }
-  claim never panics
-  claim terminates
 
   var marks = List.filled(needs.size, Mark.unseen), path = List<Visit>()
   var items = List<Size>(), ranks = List<Size>.filled(needs.size, 0)

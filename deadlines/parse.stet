@@ -2,6 +2,9 @@
 
 pub module
 
+must not panic
+must terminate
+
 import time { Date }
 import ./calendar { Calendar, Weekday }
 import ./counting { Delivery }

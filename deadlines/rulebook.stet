@@ -45,15 +45,17 @@ pub data Draft {
   orders: List<Order> = [],
 }
 
+pub type Circle = List<Text> where it.size > 0
+
 pub type RulesError =
   | duplicate_name(Text)
   | duplicate_method(Text)
   | undefined(rule: Text, name: Text)
   | not_an_event(rule: Text, name: Text)
   | bare_event(rule: Text, name: Text)
-  | circular_rules(List<Text>)  // Each depends on the next, and the last on the first.
+  | circular_rules(Circle)  // Each depends on the next, and the last on the first.
   | undefined_in_order(Text)
-  | circular_orders(List<Text>)  // Each comes after the next, and the last after the first.
+  | circular_orders(Circle)  // Each comes after the next, and the last after the first.
 
 pub RulesError is Shown {
   fn text(self) -> Text {
@@ -72,7 +74,7 @@ pub RulesError is Shown {
   }
 }
 
-fn loop_text(names: [Text], link: Str) -> Text {
+fn loop_text(names: Circle, link: Str) -> Text {
   "{names[0]} {link} {(names[1..] + names[..1]).join(", which {link} ")}"
 }
 

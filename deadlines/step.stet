@@ -29,6 +29,7 @@ pub fn roll(calendar: Calendar, from: Date, direction: Direction) -> Move? {
     invariant distance(from, day, direction) == skipped.size
     invariant is_closed_until(calendar, from, day, direction)
     invariant lists_closed_days(skipped, calendar, from, 0, skipped.size, direction)
+    decreases max(days_left(calendar, day, direction) + 1, 0)
 
     match calendar.status(day) {
       :open => return Move { from, to: day, skipped }
@@ -75,6 +76,8 @@ fn count_court_days(calendar: Calendar, from: Date, amount: Size, direction: Dir
 
     invariant counted + skipped.size == 0
       or calendar.covers(day) and covers_next_day(calendar, from, direction)
+
+    decreases max(days_left(calendar, day, direction), 0)
 
     day = try day.plus_days(direction.sign)
     match calendar.status(day) {
