@@ -1,11 +1,20 @@
 // Compares the library, from text to dates, with a plain model that's written from the spec and
-// calls none of its code. The model's days are numbered from 1 for Friday 2027-01-01.
+// calls none of its code. The model's days are numbered from 1 for the first day of a season.
 
 import ./deadlines
 import ./parse
 import ./rulebook { Rulebook }
 
 const month_lengths = [31, 28, 31, 30, 31, 30, 31, 31, 30, 31, 30, 31]
+const weekdays = ["Monday", "Tuesday", "Wednesday", "Thursday", "Friday", "Saturday", "Sunday"]
+
+// The calendar covers May to August of the first, and December to March of the others.
+table Season     | first_year: Int | first_month: Int | first_weekday: Int {
+  summer         | 2027            | 1                | 4
+  leap_year      | 2027            | 8                | 6
+  leap_century   | 1999            | 8                | 6
+  common_century | 2099            | 8                | 5
+}
 
 // The calendar is short, so that counts often run off one end or the other.
 const first_day = 130
@@ -13,6 +22,8 @@ const last_day = 230
 
 type Day = Int where 125 <= it <= 235
 type Small = Int where 0 <= it <= 12
+type Weekday = Int where 0 <= it <= 6
+type Weekend = List<Weekday> where it.size <= 7
 
 table Kind | words: Str {
   days     | "calendar days"
@@ -25,37 +36,85 @@ table Method | words: Str {
   mail       | "5 days"
   courier    | "2 court days"
   federal    | "3 days after rolling"
+  abroad     | "1 month"
 }
 
-// `source` picks one of the two events or of the rules before this one.
-data Leg { amount: Small, kind: Kind, is_forward: Bool, source: Small, adds_delivery: Bool }
+// `source` picks one of the two events or of the rules before this one. If that's a rule, a bare
+// leg is just its name.
+data Leg {
+  amount: Small,
+  kind: Kind,
+  is_forward: Bool,
+  source: Small,
+  adds_delivery: Bool,
+  is_bare: Bool = false,
+}
+
 type Shape = one(Leg) | earlier(Leg, Leg) | later(Leg, Leg)
 type Shapes = List<Shape> where it.size <= 5
 
-data World { holidays: List<Day>, events: [Day?; 2], method: Method?, shapes: Shapes }
+// With no `weekend`, the calendar has no "closed" line.
+data World {
+  season: Season,
+  weekend: Weekend?,
+  holidays: List<Day>,
+  events: [Day?; 2],
+  method: Method?,
+  shapes: Shapes,
+}
 
 fn Leg.size(self) -> Int {
   if @kind is :months { @amount % 3 } else { @amount }
 }
 
-fn month_and_day(day: Int) -> (Int, Int) {
+fn Leg.is_just_a_name(self, known: Int) -> Bool { @is_bare and @source % known >= 2 }
+
+// Months are counted from 0 for the season's first.
+fn Season.year_and_month(self, month: Int) -> (Int, Int) {
+  since_january = @first_month - 1 + month
+  (@first_year + since_january / 12, since_january % 12 + 1)
+}
+
+fn Season.month_length(self, month: Int) -> Int {
+  (year, number) = @year_and_month(month)
+  if number == 2 and (year == 2000 or year == 2028) { 29 } else { month_lengths[number - 1] }
+}
+
+fn Season.month_and_day(self, day: Int) -> (Int, Int) {
   var month = 0, rest = day
-  while rest > month_lengths[month] {
-    rest -= month_lengths[month]
+  while rest > @month_length(month) {
+    rest -= @month_length(month)
     month += 1
   }
 
   (month, rest)
 }
 
-fn written(day: Int) -> Text {
-  (month, rest) = month_and_day(day)
-  "2027-{(month + 1).zero_pad(2)}-{rest.zero_pad(2)}"
+fn Season.months_later(self, day: Int, months: Int) -> Int {
+  (month, rest) = @month_and_day(day)
+  var total = min(rest, @month_length(month + months))
+  for earlier in 0..month + months { total += @month_length(earlier) }
+  total
+}
+
+fn Season.weekday(self, day: Int) -> Int { (@first_weekday + day - 1) % 7 }
+
+fn Season.written(self, day: Int) -> Text {
+  (month, rest) = @month_and_day(day)
+  (year, number) = @year_and_month(month)
+  "{year}-{number.zero_pad(2)}-{rest.zero_pad(2)}"
 }
 
 fn World.is_open(self, day: Int) -> Bool? {
   if day < first_day or day > last_day { return none }
-  day % 7 != 2 and day % 7 != 3 and not @holidays.any(holiday => holiday == day)
+  weekday = @season.weekday(day)
+  is_weekend = if @weekend is some(closed) {
+    closed.any(each => each == weekday)
+  } else {
+    weekday >= 5
+  }
+
+  not is_weekend and not @holidays.any(holiday => holiday == day)
 }
 
 fn World.rolled(self, day: Int, sign: Int) -> Int? {
@@ -68,14 +127,11 @@ fn World.court_days(self, day: Int, amount: Int, sign: Int) -> Int? {
 
 fn World.leg_day(self, leg: Leg, known: [Int?]) -> Int? {
   (start, sign) = (try known[leg.source % known.size], if leg.is_forward { 1 } else { -1 })
+  if leg.is_just_a_name(known.size) { return start }
   bare = match leg.kind {
     :days => start + sign * leg.size()
     :court => try @court_days(start, leg.size(), sign)
-    :months => {
-      (month, day) = month_and_day(start)
-      target = month + sign * leg.size()
-      month_lengths[..target].sum() + min(day, month_lengths[target])
-    }
+    :months => @season.months_later(start, sign * leg.size())
   }
 
   extended = match if leg.adds_delivery { try @method } else { Method.hand } {
@@ -83,6 +139,7 @@ fn World.leg_day(self, leg: Leg, known: [Int?]) -> Int? {
     :mail => bare + sign * 5
     :courier => try @court_days(bare, 2, sign)
     :federal => (try @rolled(bare, sign)) + sign * 3
+    :abroad => @season.months_later(bare, sign)
   }
 
   @rolled(extended, sign)
@@ -97,6 +154,7 @@ fn World.shape_day(self, shape: Shape, known: [Int?]) -> Int? {
 }
 
 fn Leg.words(self, known: Int) -> Text {
+  if @is_just_a_name(known) { return "n{@source % known}" }
   "{@size()} {@kind.words} {if @is_forward { "after" } else { "before" }} n{@source % known}"
     + if @adds_delivery { " plus delivery of n0" } else { "" }
 }
@@ -120,9 +178,13 @@ fn World.rules_text(self) -> Text {
 }
 
 fn World.calendar_text(self) -> Text {
-  var text = "covers {written(first_day)} to {written(last_day)}\n"
+  var text = "covers {@season.written(first_day)} to {@season.written(last_day)}\n"
+  if @weekend is some(closed) {
+    text.add("closed {closed.map(day => weekdays[day]).join(" ")}\n")
+  }
+
   for day in @holidays {
-    if first_day <= day <= last_day { text.add("holiday {written(day)} Holiday\n") }
+    if first_day <= day <= last_day { text.add("holiday {@season.written(day)} Holiday\n") }
   }
 
   text
@@ -131,7 +193,7 @@ fn World.calendar_text(self) -> Text {
 fn World.case_text(self) -> Text {
   var text = ""
   for at, day in @events {
-    date = if day is some(known) { " {written(known)}" } else { "" }
+    date = if day is some(known) { " {@season.written(known)}" } else { "" }
     method = if at == 0 and @method is some(used) { " by {used.name}" } else { "" }
     if date + method != "" { text.add("n{at}{date}{method}\n") }
   }
@@ -148,7 +210,8 @@ fn check(world: World) {
   for day in world.events { known.push(day.map(number => Int(number))) }
   for shape in world.shapes { known.push(world.shape_day(shape, known)) }
   for at, day in known {
-    expect schedule.dates.get("n{at}").map(date => "{date}") == day.map(number => written(number))
+    expect schedule.dates.get("n{at}").map(date => "{date}")
+      == day.map(number => world.season.written(number))
   }
 }
 
@@ -157,6 +220,7 @@ test "chains of rules agree with the model" (world: World) { check(world) }
 test "every kind of count, from every day, agrees with the model" {
   set_time_limit(120s)
   (kind, is_forward, method) = (each(Kind.all), each(true, false), each(Method.all))
+  season = each(Season.all)
   amounts: List<Small> = [0, 1, 2, 5, 7]
   shapes = amounts.map(amount => Shape.one(Leg {
     amount,
@@ -167,6 +231,44 @@ test "every kind of count, from every day, agrees with the model" {
   }))
 
   for day in 125..=235 {
-    check(World { holidays: [130, 151, 169, 186, 187, 230], events: [day, none], method, shapes })
+    check(World {
+      season,
+      weekend: none,
+      holidays: [130, 151, 169, 186, 187, 230],
+      events: [day, none],
+      method,
+      shapes,
+    })
+  }
+}
+
+test "each set of closed weekdays agrees with the model, through a chain with bare terms" {
+  set_time_limit(120s)
+  bits = each(0..128)
+  var weekend = List<Weekday>()
+  for day in 0..=6 {
+    if (bits >> day) % 2 == 1 { weekend.push(day) }
+  }
+
+  ahead = Leg { amount: 3, kind: :court, is_forward: true, source: 0, adds_delivery: true }
+  back = Leg { amount: 9, kind: :days, is_forward: false, source: 1, adds_delivery: false }
+  (first, second) =
+    (Leg { ..ahead, source: 2, is_bare: true }, Leg { ..back, source: 3, is_bare: true })
+  shapes: Shapes = [
+    :one(ahead),
+    :one(back),
+    :earlier(first, second),
+    :later(first, second),
+    :one(second),
+  ]
+  for day in 147..=153 {
+    check(World {
+      season: :leap_year,
+      weekend,
+      holidays: [154],
+      events: [day, 170],
+      method: :federal,
+      shapes,
+    })
   }
 }
