@@ -1,8 +1,10 @@
-// Compares the library, from text to dates, with a plain model that's written from the spec and
-// calls none of its code. The model's days are numbered from 1 for the first day of a season.
+// Compares the library, from text to dates and the report, with a plain model that's written from
+// the spec and calls none of its code. The model's days are numbered from 1 for the first day of a
+// season.
 
 import ./deadlines
 import ./parse
+import ./report
 import ./rulebook { Rulebook }
 
 const month_lengths = [31, 28, 31, 30, 31, 30, 31, 31, 30, 31, 30, 31]
@@ -117,40 +119,94 @@ fn World.is_open(self, day: Int) -> Bool? {
   not is_weekend and not @holidays.any(holiday => holiday == day)
 }
 
-fn World.rolled(self, day: Int, sign: Int) -> Int? {
-  if try @is_open(day) { day } else { @rolled(day + sign, sign) }
+// Each of these adds the days that it passes over to `skipped`.
+fn World.rolled(self, day: Int, sign: Int, edit skipped: List<Int>) -> Int? {
+  if try @is_open(day) { return day }
+  skipped.push(day)
+  @rolled(day + sign, sign, edit skipped)
 }
 
-fn World.court_days(self, day: Int, amount: Int, sign: Int) -> Int? {
-  if amount == 0 { day } else { @court_days(try @rolled(day + sign, sign), amount - 1, sign) }
+fn World.court_days(self, day: Int, amount: Int, sign: Int, edit skipped: List<Int>) -> Int? {
+  var reached = day
+  for _ in 0..amount { reached = try @rolled(reached + sign, sign, edit skipped) }
+  reached
 }
 
-fn World.leg_day(self, leg: Leg, known: [Int?]) -> Int? {
+fn World.leg_day(self, leg: Leg, known: [Int?], edit skipped: List<Int>) -> Int? {
   (start, sign) = (try known[leg.source % known.size], if leg.is_forward { 1 } else { -1 })
   if leg.is_just_a_name(known.size) { return start }
   bare = match leg.kind {
     :days => start + sign * leg.size()
-    :court => try @court_days(start, leg.size(), sign)
+    :court => try @court_days(start, leg.size(), sign, edit skipped)
     :months => @season.months_later(start, sign * leg.size())
   }
 
   extended = match if leg.adds_delivery { try @method } else { Method.hand } {
     :hand => bare
     :mail => bare + sign * 5
-    :courier => try @court_days(bare, 2, sign)
-    :federal => (try @rolled(bare, sign)) + sign * 3
+    :courier => try @court_days(bare, 2, sign, edit skipped)
+    :federal => (try @rolled(bare, sign, edit skipped)) + sign * 3
     :abroad => @season.months_later(bare, sign)
   }
 
-  @rolled(extended, sign)
+  @rolled(extended, sign, edit skipped)
 }
 
-fn World.shape_day(self, shape: Shape, known: [Int?]) -> Int? {
-  match shape {
-    :one(leg) => @leg_day(leg, known)
-    :earlier(a, b) => min(try @leg_day(a, known), try @leg_day(b, known))
-    :later(a, b) => max(try @leg_day(a, known), try @leg_day(b, known))
+// A date, and the report's lines on the days that were skipped, or on why there's no date.
+data Outcome { day: Int?, notes: List<Text> }
+
+fn World.leg_outcome(self, leg: Leg, known: [Int?]) -> Outcome {
+  var skipped = List<Int>()
+  if @leg_day(leg, known, edit skipped) is some(day) {
+    return Outcome { day, notes: skipped.map(each => @skip_note(each)) }
   }
+
+  source = leg.source % known.size
+  reason: Text = if known[source] is none {
+    "waiting for the date of n{source}"
+  } else if leg.adds_delivery and @method is none {
+    "waiting for the delivery method of n0"
+  } else {
+    "OUTSIDE THE CALENDAR, which only covers {@season.written(first_day)} to "
+      + @season.written(last_day)
+  }
+
+  Outcome { day: none, notes: [reason] }
+}
+
+fn World.skip_note(self, day: Int) -> Text {
+  names = @holidays.filter(holiday => holiday == day).map(_ => "Holiday")
+  reason = if names.is_empty() {
+    "closed on {weekdays[@season.weekday(day)]}s"
+  } else {
+    names.join(", ")
+  }
+
+  "skip {@season.shown(day)}: {reason}"
+}
+
+fn Season.shown(self, day: Int) -> Text { "{weekdays[@weekday(day)][..3]} {@written(day)}" }
+
+// Its first note is the heading of its part of the report.
+fn World.shape_outcome(self, shape: Shape, known: [Int?]) -> Outcome {
+  legs: List<Leg> = match shape {
+    :one(leg) => [leg]
+    :earlier(a, b) | :later(a, b) => [a, b]
+  }
+
+  outcomes = legs.map(leg => @leg_outcome(leg, known))
+  days = outcomes.filter_map(outcome => outcome.day)
+  is_earlier = shape is :earlier(_, _)
+  day = if days.size < legs.size { none } else if is_earlier { days.min() } else { days.max() }
+  verdict: Text = if day is some(final) {
+    @season.shown(final)
+  } else if days is [limit] {
+    "unknown, but no {if is_earlier { "later" } else { "earlier" }} than {@season.shown(limit)}"
+  } else {
+    "unknown"
+  }
+
+  Outcome { day, notes: ["n{known.size}: {verdict}"] + outcomes.flat_map(outcome => outcome.notes) }
 }
 
 fn Leg.words(self, known: Int) -> Text {
@@ -201,21 +257,42 @@ fn World.case_text(self) -> Text {
   text
 }
 
-fn check(world: World) {
+// Returns each deadline's heading and date.
+fn check(world: World) -> List<(Text, Int?)> {
   book = Rulebook.new(parse.read_rules(world.rules_text()))
   calendar = parse.read_calendar(world.calendar_text())
   schedule = deadlines.derive(calendar, book, parse.read_case(world.case_text()))
+  sections =
+    report.lines(schedule, calendar).split_where(line => line == "").map(lines => notes_in(lines))
 
-  var known = List<Int?>()
+  var known = List<Int?>(), headings = List<(Text, Int?)>(), is_outside = false
   for day in world.events { known.push(day.map(number => Int(number))) }
-  for shape in world.shapes { known.push(world.shape_day(shape, known)) }
+  for shape in world.shapes {
+    outcome = world.shape_outcome(shape, known)
+    expect sections.filter(notes => notes[0].starts_with("n{known.size}:")) == [outcome.notes]
+    is_outside = is_outside or outcome.notes.any(note => note.starts_with("OUTSIDE"))
+    known.push(outcome.day)
+    headings.push((outcome.notes[0], outcome.day))
+  }
+
+  expect schedule.needs_attention() == is_outside
   for at, day in known {
     expect schedule.dates.get("n{at}").map(date => "{date}")
       == day.map(number => world.season.written(number))
   }
+
+  headings
 }
 
-test "chains of rules agree with the model" (world: World) { check(world) }
+fn notes_in(section: [Text]) -> List<Text> {
+  section
+    .map(line => Text(line.trim()))
+    .filter(
+      line => line.contains(": ") or line.starts_with("waiting") or line.starts_with("OUTSIDE")
+    )
+}
+
+test "chains of rules agree with the model" (world: World) { _ = check(world) }
 
 test "every kind of count, from every day, agrees with the model" {
   set_time_limit(120s)
@@ -231,7 +308,7 @@ test "every kind of count, from every day, agrees with the model" {
   }))
 
   for day in 125..=235 {
-    check(World {
+    _ = check(World {
       season,
       weekend: none,
       holidays: [130, 151, 169, 186, 187, 230],
@@ -262,7 +339,7 @@ test "each set of closed weekdays agrees with the model, through a chain with ba
     :one(second),
   ]
   for day in 147..=153 {
-    check(World {
+    _ = check(World {
       season: :leap_year,
       weekend,
       holidays: [154],
@@ -270,5 +347,27 @@ test "each set of closed weekdays agrees with the model, through a chain with ba
       method: :federal,
       shapes,
     })
+  }
+}
+
+test "once the rest is entered, a date keeps to the limit that the report gave" (
+  world: World,
+  first: Day,
+  second: Day,
+  method: Method,
+) {
+  full = World {
+    ..world,
+    events: [world.events[0] else first, world.events[1] else second],
+    method: world.method else method,
+  }
+
+  finals = check(full)
+  for at, (heading, day) in check(world) {
+    final = finals[at].1
+    if day is not none { expect final == day }
+    (date, limit) = (world.season.written(final else continue), heading.last_bytes(10))
+    if heading.contains("no later than") { expect date[..] <= limit }
+    if heading.contains("no earlier than") { expect date[..] >= limit }
   }
 }
