@@ -39,6 +39,10 @@ pub type Working =
   | outside_calendar
 
 pub fn Working.date(self) -> Date? {
+  // The claims of `derive` rely on this function, so it has its own.
+  claim if self is :counted(counting) { result == counting.end }
+  claim if self is :copied(date) { result == date }
+
   match self {
     :counted(counting) => counting.end
     :copied(date) => date
@@ -83,6 +87,11 @@ pub data Schedule {
 // Waiting for an event is normal. An impossible sequence, or a calendar that's too short, is
 // something that a person has to mend.
 pub fn Schedule.needs_attention(self) -> Bool {
+  claim result
+    == (@conflicts.size > 0 or any deadline in @deadlines {
+      any working in deadline.workings { working is :outside_calendar }
+    })
+
   not @conflicts.is_empty() or @deadlines.any(deadline => deadline.workings.has(:outside_calendar))
 }
 
@@ -109,6 +118,15 @@ pub fn derive(calendar: Calendar, book: Rulebook, case: Case) -> Schedule fails 
       if deadline.date is some(date) {
         calendar.is_open(date)
           and every term in deadline.rule.formula.terms() { result.dates.has(term.source()) }
+      }
+    }
+  }
+
+  // A deadline only lacks a date if it's waiting for something, or a count leaves the calendar.
+  claim if succeeds {
+    every deadline in result.deadlines {
+      (deadline.date is none) == any working in deadline.workings {
+        working is :needs_date(_) | :needs_delivery(_) | :outside_calendar
       }
     }
   }
