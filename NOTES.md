@@ -21,6 +21,8 @@
 4. A deadline that depends on something unknown stays unknown, and every other one gets its date.
 5. Circular rules are refused, and I'm told their names.
 6. If my dates break an order that the firm requires, I'm told. If they don't, I'm not.
+7. What I've been told stays true as I enter the rest of a case. A date doesn't change, and a
+   deadline keeps to its "no later than" or "no earlier than".
 
 ## Other rules
 - A count of months that reaches a month without that day ends on the month's last day, and then
@@ -30,6 +32,8 @@
 - A count of 0 days or 0 court days still rolls. So a rule can't use a bare event as one side of
   `earlier of` or `later of`: it has to say `0 days after` or `0 days before` it.
 - If a rule adds days for delivery and the case gives no method, the deadline is unknown.
+- "No later than" and "no earlier than" come only from a side of that rule which has a date. They
+  aren't passed on to the deadlines that depend on it.
 - A flagged deadline keeps its date, and those that depend on it are still counted.
 - Orders are followed through names that have no date. For that, an unknown date may be any day,
   open or closed, whatever its own rule says.
