@@ -41,6 +41,15 @@ test calendar_error {
   "holiday 2027-07-05"                => `line 1: expected "covers DATE to DATE", "closed WEEKDAY ..." or "holiday DATE NAME"`
 }
 
+test "a holiday line that gives several days is refused" {
+  line = each(
+    "holiday 2027-12-24 to 2027-12-30 Winter recess",
+    "holiday 2027-11-25 2027-11-26 Thanksgiving",
+    "holiday 2027-02-15 Presidents' Dayholiday 2027-05-31 Memorial Day",
+  )
+  expect calendar_error(covers + line).ends_with("give each closed day its own line")
+}
+
 test "an event has a date, a method or both" {
   expect read_case("served 2027-02-01 by mail\ntrial 2027-09-13\nnotice by hand\n") == Case {
     dates: Map.of_pairs([("served", date("2027-02-01")), ("trial", date("2027-09-13"))]),
