@@ -50,6 +50,30 @@ test "a holiday line that gives several days is refused" {
   expect calendar_error(covers + line).ends_with("give each closed day its own line")
 }
 
+type MarchDay = Int where 4 <= it <= 10  // The 6th and 7th are a weekend.
+
+fn march(day: Int) -> Text { "2027-03-{day.zero_pad(2)}" }
+
+test "a calendar is accepted just when it closes every day that a holiday line spans" (
+  first: MarchDay,
+  second: MarchDay,
+  others: List<MarchDay>,
+) {
+  lead = each("", "- ", "Recess to ", "Recess (observed for ", "Fête…", "Dayholiday ")
+  tail = each("", ")", " Recess")
+  var text = "{covers}holiday {march(first)} {lead}{march(second)}{tail}\n"
+  for day in others { text.add("holiday {march(day)} Other\n") }
+
+  var is_all_closed = true
+  for day in min(first, second)..=max(first, second) {
+    if day != first and day is not 6..=7 and not others.any(other => other == day) {
+      is_all_closed = false
+    }
+  }
+
+  expect (calendar_error(text) == "accepted") == is_all_closed
+}
+
 test "an event has a date, a method or both" {
   expect read_case("served 2027-02-01 by mail\ntrial 2027-09-13\nnotice by hand\n") == Case {
     dates: Map.of_pairs([("served", date("2027-02-01")), ("trial", date("2027-09-13"))]),
