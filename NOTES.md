@@ -42,3 +42,5 @@
 - A case is refused if it names an event or a method that the rules don't, enters an event twice,
   or gives a date for a deadline.
 - A holiday outside the dates that its calendar covers is refused, as its year may be mistyped.
+- A holiday is refused if `to` or `through` follows its date. So is one whose name has another
+  YYYY-MM-DD, if any day from one date to the other is open. The rest of a name isn't interpreted.

@@ -10,7 +10,7 @@ import ./calendar { Calendar, Weekday }
 import ./counting { Delivery }
 import ./rulebook { Choice, Count, Draft, Formula, Order, Rule, Term }
 import ./deadlines { Case }
-import ./step { Direction, Period, Unit }
+import ./step { Direction, Period, Unit, roll }
 
 // `line` counts from 1, and is none if the fault is that a line is missing.
 pub data SyntaxError { line: Int?, message: Text }
@@ -58,6 +58,8 @@ pub fn read_calendar(text: Str) -> Calendar fails SyntaxError {
 
       closed = read_weekdays(words[1..])
     }
+    // The end of a range may be mistyped or cut short, and then `check_holiday` wouldn't see it.
+    ["holiday", _, "to" | "through", ..] => fail Mistake { message: one_day_per_line }
     ["holiday", day, _, ..] => {
       (date, name) = (read_date(day), words[2..].join(" "))
       holidays[date] = if holidays.get(date) is some(other) { "{other}, {name}" } else { name }
@@ -73,14 +75,44 @@ pub fn read_calendar(text: Str) -> Calendar fails SyntaxError {
   var calendar = Calendar { first, last, holidays }
   if closed is some(weekdays) { calendar.closed_weekdays = weekdays }
 
-  // Its year may be mistyped, and then the real holiday would count as open.
   for date, name in calendar.holidays {
-    if not calendar.covers(date) {
-      fail SyntaxError { line: none, message: "{name} is on {date}, outside {first} to {last}" }
+    check_holiday(calendar, date, name) catch e {
+      fail SyntaxError { line: none, message: e.message }
     }
   }
 
   calendar
+}
+
+const one_day_per_line = "give each closed day its own line"
+
+// Refuses a holiday that may leave a day open which the firm meant to close.
+fn check_holiday(calendar: Calendar, date: Date, name: Str) fails Mistake {
+  // Its year may be mistyped.
+  if not calendar.covers(date) {
+    fail Mistake { message: "{name} is on {date}, outside {calendar.first} to {calendar.last}" }
+  }
+
+  // A date in its name may be a second day, or the end of a range.
+  for other in dates_in(name) {
+    direction: Direction = if other < date { :backward } else { :forward }
+    open = (roll(calendar, date, direction) else continue).to
+    if min(date, other) <= open <= max(date, other) {
+      fail Mistake {
+        message: "the holiday on {date} also names {other}, but {open} is open: {one_day_per_line}",
+      }
+    }
+  }
+}
+
+// Finds each YYYY-MM-DD, even inside a word.
+fn dates_in(text: [u8]) -> List<Date> {
+  var dates = List<Date>()
+  for end in 10..=text.size {
+    if Date.parse(text[end - 10..end]) is some(date) { dates.push(date) }
+  }
+
+  dates
 }
 
 fn read_weekdays(words: [Str]) -> List<Weekday> fails Mistake {

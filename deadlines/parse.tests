@@ -44,10 +44,18 @@ test calendar_error {
 test "a holiday line that gives several days is refused" {
   line = each(
     "holiday 2027-12-24 to 2027-12-30 Winter recess",
+    "holiday 2027-12-24 through 12/30 Winter recess",
     "holiday 2027-11-25 2027-11-26 Thanksgiving",
     "holiday 2027-02-15 Presidents' Dayholiday 2027-05-31 Memorial Day",
   )
   expect calendar_error(covers + line).ends_with("give each closed day its own line")
+}
+
+test "a holiday's name may have a date, unless that suggests that an open day is closed" {
+  expect calendar_error("{covers}holiday 2027-12-31 New Year (for 2028-01-01)") == "accepted"
+  expect calendar_error("{covers}holiday 2027-12-24 Recess until 2027-12-30")
+    == "the holiday on 2027-12-24 also names 2027-12-30, but 2027-12-27 is open: "
+      + "give each closed day its own line"
 }
 
 type MarchDay = Int where 4 <= it <= 10  // The 6th and 7th are a weekend.
