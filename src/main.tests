@@ -70,6 +70,14 @@ test "a refusal names the file at fault" with scenarios {
   })
 }
 
+test "a second calendar or rules file is refused, and doesn't replace the first" with scenarios {
+  (option, file) = each(("--calendar", "calendar"), ("--rules", "rules"))
+  with_files(scene: () => {
+    result = run_command("{option} {file} {arguments}")
+    expect result.exit_code == 2 and result.stdout == "" and result.stderr.contains(option)
+  })
+}
+
 test "a name can't send controls to the terminal" with scenarios {
   with_files(rules: "event e\ndeadline a\u{1b}[2J = 1 day after e", case: "", scene: () => {
     expect run_command(arguments).stdout.starts_with("a\u{fffd}[2J: unknown\n")
