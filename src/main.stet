@@ -47,7 +47,8 @@ fn run(options: Options) -> Outcome {
 }
 
 fn main() -> u8 {
-  options = cli.read<Options>("deadlines") catch e { return cli.report(e) }
+  // Otherwise a second calendar would replace the first, and its holidays would count as open.
+  options = cli.read<Options>("deadlines", reject_repeats: true) catch e { return cli.report(e) }
   outcome = run(options) catch e {
     return io.report(2, "deadlines: {system.unquoted_line(e.message)}")
   }
