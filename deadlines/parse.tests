@@ -13,6 +13,12 @@ test "a calendar is read, whatever its comments, spacing and line ends" {
     == court()
 }
 
+test "a comment ends at a carriage return" {
+  calendar = read_calendar("{covers}# The state's list.\rholiday 2027-05-31 Memorial Day\r")
+  expect calendar.holidays.keys() == [date("2027-05-31")]
+  expect read_case("# Smith v. Jones\rserved 2027-05-10\r").dates.keys() == ["served"]
+}
+
 const covers = "covers 2027-01-01 to 2027-12-31\n"
 
 test "a closed line takes the place of the weekend" {
