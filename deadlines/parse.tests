@@ -19,6 +19,40 @@ test "a comment ends at a carriage return" {
   expect read_case("# Smith v. Jones\rserved 2027-05-10\r").dates.keys() == ["served"]
 }
 
+// Every break that Unicode says has to end a line.
+table LineEnd         | chars: Str {
+  line_feed           | "\n"
+  carriage_return     | "\r"
+  both                | "\r\n"
+  vertical_tab        | "\u{b}"
+  form_feed           | "\u{c}"
+  next_line           | "\u{85}"
+  line_separator      | "\u{2028}"
+  paragraph_separator | "\u{2029}"
+}
+
+test "each statement is read, and each line counted, however the lines end" (ends: [LineEnd; 4]) {
+  calendar = read_calendar(with_ends(ends, [
+    "holiday 2027-02-15 One",
+    "# A note",
+    "holiday 2027-05-31 Two",
+    "covers 2027-01-01 to 2027-12-31",
+  ]))
+  expect calendar.holidays.values() == ["One", "Two"]
+
+  expect read_rules(with_ends(ends, ["# A note", "event a", "#", "event b"])).events == ["a", "b"]
+
+  case = with_ends(ends, ["# A note", "a by mail", "#", "b by hand"])
+  expect read_case(case).methods.keys() == ["a", "b"]
+  expect case_error(case + "a by fax") == "line 5: a is entered twice"
+}
+
+fn with_ends(ends: [LineEnd], lines: [Str]) -> Text {
+  var text = ""
+  for at, line in lines { text.add("{line}{ends[at].chars}") }
+  text
+}
+
 const covers = "covers 2027-01-01 to 2027-12-31\n"
 
 test "a closed line takes the place of the weekend" {
