@@ -6,6 +6,7 @@ must not panic
 must terminate
 
 import time { Date }
+import unicode
 import ./calendar { Calendar, Weekday }
 import ./counting { Delivery }
 import ./rulebook { Choice, Count, Draft, Formula, Order, Rule, Term }
@@ -28,11 +29,18 @@ fn expected(form: Str) -> Mistake { Mistake { message: "expected {form}" } }
 
 // Passes on the words of each line that isn't blank or a comment.
 fn each_statement(text: Str, handle: fn([Str]) fails Mistake) fails SyntaxError {
-  for at, line in text.trim_prefix("\u{feff}").lines() {
+  lines =
+    text.trim_prefix("\u{feff}").lines().flat_map(line => unicode.split_where(line, is_line_break))
+  for at, line in lines {
     words = line.words().list()
     if words.is_empty() or words[0].starts_with("#") { continue }
     handle(words) catch e { fail SyntaxError { line: at + 1, message: e.message } }
   }
+}
+
+// The breaks that `Str.lines` doesn't know. If one were missed, a comment would hide the next line.
+fn is_line_break(char: Char) -> Bool {
+  char is '\r' | '\u{b}' | '\u{c}' | '\u{85}' | '\u{2028}' | '\u{2029}'
 }
 
 fn read_date(word: Str) -> Date fails Mistake {
