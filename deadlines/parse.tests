@@ -188,6 +188,11 @@ fn rules_error(text: Str) -> Text {
   "accepted"
 }
 
+test "an event can't have a name that a case would take for a comment" {
+  expect rules_error("event #2_hearing")
+    == "an event's name can't begin with #, since its line in a case would be a comment"
+}
+
 test rules_error {
   "deadline a = -5 days after b"                   => "-5 isn't a whole number, 0 or more"
   "deadline a = 99999999999999999999 days after b" => "99999999999999999999 is too large"
