@@ -193,6 +193,16 @@ test "an event can't have a name that a case would take for a comment" {
     == "an event's name can't begin with #, since its line in a case would be a comment"
 }
 
+test "an event that the rules accept can be entered in a case, whatever its name" {
+  name = "{Char(u8(each(33..=126)))}{each("", "2", "_#2")}"
+  draft = read_rules("event {name}") catch _ {
+    expect name.starts_with("#")
+    return
+  }
+
+  expect read_case("{name} 2027-05-10").dates.keys() == draft.events
+}
+
 test rules_error {
   "deadline a = -5 days after b"                   => "-5 isn't a whole number, 0 or more"
   "deadline a = 99999999999999999999 days after b" => "99999999999999999999 is too large"
