@@ -39,6 +39,7 @@
   open or closed, whatever its own rule says.
 - Orders that form a circle are refused by name, even if all of them allow the same day.
 - A line ends at any of Unicode's line breaks, including a bare carriage return and a form feed.
+- An event's name can't begin with `#`, since its line in a case would be a comment.
 - Only the first fault in the files is reported, and only one circle.
 - A case is refused if it names an event or a method that the rules don't, enters an event twice,
   or gives a date for a deadline.

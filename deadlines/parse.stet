@@ -33,10 +33,12 @@ fn each_statement(text: Str, handle: fn([Str]) fails Mistake) fails SyntaxError 
     text.trim_prefix("\u{feff}").lines().flat_map(line => unicode.split_where(line, is_line_break))
   for at, line in lines {
     words = line.words().list()
-    if words.is_empty() or words[0].starts_with("#") { continue }
+    if words.is_empty() or begins_comment(words[0]) { continue }
     handle(words) catch e { fail SyntaxError { line: at + 1, message: e.message } }
   }
 }
+
+fn begins_comment(word: Str) -> Bool { word.starts_with("#") }
 
 // The breaks that `Str.lines` doesn't know. If one were missed, a comment would hide the next line.
 fn is_line_break(char: Char) -> Bool {
@@ -159,6 +161,9 @@ pub fn read_case(text: Str) -> Case fails SyntaxError {
 pub fn read_rules(text: Str) -> Draft fails SyntaxError {
   var draft = Draft {}
   each_statement(text, words => match words {
+    ["event", name] if begins_comment(name) => fail Mistake {
+      message: "an event's name can't begin with #, since its line in a case would be a comment",
+    }
     ["event", name] => draft.events.push(name)
     ["event", ..] => fail expected(`"event NAME", where NAME is one word`)
     ["delivery", method, "adds", ..] => draft.deliveries.push(read_delivery(method, words[3..]))
