@@ -14,6 +14,9 @@ pub table Weekday | title: Str {
   sunday          | "Sunday"
 }
 
+// `Calendar.is_open` numbers the weekdays by their places in the table, as a Date numbers them.
+claim Weekday.all == [:monday, :tuesday, :wednesday, :thursday, :friday, :saturday, :sunday]
+
 pub fn weekday_of(date: Date) -> Weekday {
   claim Int(result) + 1 == date.weekday()
 

@@ -64,6 +64,11 @@ pub fn Deadline.limit(self) -> Limit? {
       and @rule.formula is :choice(_, _, _)
       and (@workings[0].date() is none) != (@workings[1].date() is none))
 
+  // A looser limit would be kept too, but would suggest that there's more time than there is.
+  claim if result is some(:no_later_than(date) | :no_earlier_than(date)) {
+    any working in @workings { working.date() == date }
+  }
+
   if @date is not none { return none }
   :choice(choice, _, _) = @rule.formula else return none
   known = match (@workings[0].date(), @workings[1].date()) {

@@ -21,6 +21,10 @@ pub data Rule { name: Text, formula: Formula }
 
 // The event or deadline whose date the term needs.
 pub fn Term.source(self) -> Str {
+  // The claims of `derive` rely on this function, so it has its own.
+  claim if self is :count(count) { result == count.from }
+  claim if self is :deadline(name) { result == name }
+
   match self {
     :count(count) => count.from
     :deadline(name) => name
