@@ -1,29 +1,14 @@
 # Notes
 
 ## Open questions about the spec
-- **Is a period rolled before the days for delivery are added?** Courts differ, and the answers can
-  be days apart. By default the extra days lengthen the period, and the total is rolled once, which
-  gives the earlier date for a response. A firm whose court rolls first, as under federal Rule 6(d),
-  has to mark the method `after rolling`.
-- **Which sequences are impossible?** The spec doesn't say, and nothing in a count tells us that a
-  reply can't be due before the opposition. So the firm lists the orders that must hold, and only
-  those are flagged. In the example, a complaint served on 2027-05-20 for a hearing on 2027-06-07
-  leaves the motion due on 2027-05-07, before the service, and no order flags that.
 - **Should an order be checked against what an unknown deadline's rule already shows?** It isn't. If
   discovery closes "no later than 22 February", and a hearing on 1 September has to come before it,
   nothing is flagged until discovery has its date. Checking the limit would warn sooner.
 - **Should "no later than" be passed on to other deadlines?** It isn't. The earliest of three dates
   takes two rules, and the second may say "no later than 2 August" while the first says "no later
   than 22 February". That's true, but someone could rely on August. Passing it on would say February.
-- **Are months for delivery added to a period of months before it's counted?** They're counted one
-  after the other. So 1 month after 31 January, plus 1 for delivery, reaches 28 March, where 2 months
-  would reach the 31st. That's the earlier date for a response, but gives up to 3 days less.
 - **Should a `closed` line with no weekdays be refused?** It means that the court opens every day,
   so one that was left unfinished lets deadlines land on weekends. `closed never` would be safer.
-- **Is the earlier of a known date and an unknown one unknown?** We say yes, as the spec's rule has
-  no exception. The report still shows the known side, since the deadline can't be later than that.
-- **What about a year whose holidays the firm hasn't entered?** A calendar has to say which dates it
-  covers. A count that needs a day outside them gets no date, since that day may be a holiday.
 
 ## Rules that must always hold
 1. A deadline never lands on a day when the court is closed.
@@ -37,6 +22,13 @@
    deadline keeps to its "no later than" or "no earlier than".
 
 ## Other rules
+- A period rolls once, after its days for delivery, unless its method says `after rolling`.
+- Only listed orders are checked. So a motion may fall due before the complaint is served, with no
+  flag, if no order relates the two.
+- Months for delivery are counted after the period's own months. So 1 month after 31 January, plus 1
+  for delivery, reaches 28 March and not the 31st.
+- The earlier or later of a known date and an unknown one is unknown.
+- A count that needs a day outside the calendar gets no date, since that day may be a holiday.
 - A count of months that reaches a month without that day ends on the month's last day, and then
   rolls.
 - A count from another deadline starts at that deadline's final, rolled date.

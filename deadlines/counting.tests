@@ -32,6 +32,12 @@ test "a method says whether the period is rolled before its days are added" {
     == "2027-02-13 2027-02-16 2027-02-19 2027-02-19"
 }
 
+test "months for delivery are counted after the period's own months" {
+  month = Period { amount: 1, unit: :months }
+  expect stops("2027-01-31", month, :forward, Delivery { method: "abroad", extra: month })
+    == "2027-02-28 2027-03-28 2027-03-29"
+}
+
 test "a count may start before the calendar, but can't end outside it" {
   expect stops("2025-03-06", Period { amount: 24, unit: :months }, :forward)
     == "2027-03-06 2027-03-08"
