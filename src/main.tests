@@ -83,3 +83,28 @@ test "a name can't send controls to the terminal" with scenarios {
     expect run_command(arguments).stdout.starts_with("a\u{fffd}[2J: unknown\n")
   })
 }
+
+// Serves papers 21 days before a Saturday, in a court whose calendar has this second line.
+fn with_closed_line(line: Str, scene: fn()) {
+  with_files(
+    "covers 2027-01-01 to 2027-12-31\n{line}\n",
+    "event served\ndeadline answer = 21 days after served",
+    "served 2027-03-06",
+    scene,
+  )
+}
+
+test "an unfinished closed line is refused, and doesn't open the weekend" with scenarios {
+  with_closed_line(each("closed", "closed never Sunday"), () => {
+    expect run_command(arguments)
+      == refused(`calendar: line 2: expected "closed WEEKDAY ..." or just "closed never"`)
+  })
+}
+
+test "a court only opens all week if its calendar says so" with scenarios {
+  (line, due) = each(("closed never", "Sat 2027-03-27"), ("", "Mon 2027-03-29"))
+  with_closed_line(line, () => {
+    result = run_command(arguments)
+    expect result.exit_code == 0 and result.stdout.starts_with("answer: {due}\n")
+  })
+}
