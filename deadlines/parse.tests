@@ -60,6 +60,36 @@ test "a closed line takes the place of the weekend" {
   expect read_calendar("{covers}closed").closed_weekdays == []
 }
 
+type ClosedWord = weekday(Weekday) | no_day
+
+test "a closed line is accepted just when it names weekdays, or says only that there are none" (
+  words: List<ClosedWord>,
+) {
+  var line = "closed", named = List<Weekday>()
+  for word in words {
+    if word is :weekday(day) {
+      line.add(" {day.title}")
+      named.push_unique(day)
+    } else {
+      line.add(" never")
+    }
+  }
+
+  text = covers + line + each("", " \t", "\r\n")
+  if words == [:no_day] or (not named.is_empty() and not words.has(:no_day)) {
+    expect read_calendar(text).closed_weekdays == named
+  } else {
+    expect calendar_error(text).starts_with("line 2: ")
+  }
+}
+
+test "no file accepts a statement that stops at its first word" {
+  word = each("covers", "closed", "holiday", "event", "delivery", "deadline", "order")
+  expect read_calendar("{word}\n{covers}") fails SyntaxError { line: some(1), .. }
+  expect read_rules(word) fails SyntaxError { line: some(1), .. }
+  expect read_case(word) fails SyntaxError { line: some(1), .. }
+}
+
 test "two holidays may share a day" {
   calendar = read_calendar("{covers}holiday 2027-01-18 One\nholiday 2027-01-18 Two")
   expect calendar.holidays.values() == ["One, Two"]
