@@ -7,8 +7,6 @@
 - **Should "no later than" be passed on to other deadlines?** It isn't. The earliest of three dates
   takes two rules, and the second may say "no later than 2 August" while the first says "no later
   than 22 February". That's true, but someone could rely on August. Passing it on would say February.
-- **Should a `closed` line with no weekdays be refused?** It means that the court opens every day,
-  so one that was left unfinished lets deadlines land on weekends. `closed never` would be safer.
 
 ## Rules that must always hold
 1. A deadline never lands on a day when the court is closed.

@@ -236,7 +236,13 @@ fn World.rules_text(self) -> Text {
 fn World.calendar_text(self) -> Text {
   var text = "covers {@season.written(first_day)} to {@season.written(last_day)}\n"
   if @weekend is some(closed) {
-    text.add("closed {closed.map(day => weekdays[day]).join(" ")}\n")
+    days: Text = if closed.is_empty() {
+      "never"
+    } else {
+      closed.map(day => weekdays[day]).join(" ")
+    }
+
+    text.add("closed {days}\n")
   }
 
   for day in @holidays {

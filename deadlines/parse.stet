@@ -126,6 +126,13 @@ fn dates_in(text: [u8]) -> List<Date> {
 }
 
 fn read_weekdays(words: [Str]) -> List<Weekday> fails Mistake {
+  if words is ["never"] { return [] }
+
+  // A line that was left unfinished would otherwise open the court on weekends.
+  if words.is_empty() or words.has("never") {
+    fail expected(`"closed WEEKDAY ..." or just "closed never"`)
+  }
+
   var weekdays = List<Weekday>()
   for word in words {
     weekdays.push_unique(Weekday.from_name(word.lower_ascii())

@@ -57,7 +57,7 @@ const covers = "covers 2027-01-01 to 2027-12-31\n"
 
 test "a closed line takes the place of the weekend" {
   expect read_calendar("{covers}closed Friday saturday").closed_weekdays == [:friday, :saturday]
-  expect read_calendar("{covers}closed").closed_weekdays == []
+  expect read_calendar("{covers}closed never").closed_weekdays == []
 }
 
 type ClosedWord = weekday(Weekday) | no_day
@@ -104,7 +104,7 @@ test calendar_error {
   ""                                  => `a line "covers DATE to DATE" has to say for which dates the holidays are complete`
   "covers 2027-02-01 to 2027-01-01"   => "line 1: 2027-02-01 is after 2027-01-01"
   "{covers}{covers}"                  => `line 2: there's already a "covers" line`
-  "closed\nclosed"                    => `line 2: there's already a "closed" line`
+  "closed never\nclosed"              => `line 2: there's already a "closed" line`
   "closed sat"                        => "line 1: sat isn't a day of the week"
   "\nholiday 2027-02-29 Leap"         => "line 2: 2027-02-29 isn't a real date, written as YYYY-MM-DD"
   "{covers}holiday 2072-07-05 July 4" => "July 4 is on 2072-07-05, outside 2027-01-01 to 2027-12-31"
