@@ -108,3 +108,59 @@ test "a court only opens all week if its calendar says so" with scenarios {
     expect result.exit_code == 0 and result.stdout.starts_with("answer: {due}\n")
   })
 }
+
+const chained_rules = """
+  event served
+  event trial
+  event pretrial
+  event hearing
+  event notice
+  delivery mail adds 5 calendar days
+  deadline discovery = earlier of 30 days after served and 30 days before trial
+  deadline experts = earlier of discovery and 10 days before pretrial
+  deadline requests = 10 days before discovery
+  deadline reminder = 3 court days before requests
+  deadline mailed = 10 days before discovery plus delivery of notice
+  deadline audit = 10 months after discovery
+  deadline summary = later of discovery and 14 days after served
+  deadline opens = later of 30 days after served and 30 days before trial
+  deadline reply = 10 days after opens
+
+  """
+
+// The trial isn't set, so every deadline is unknown.
+fn with_no_trial(orders: Str = "", entries: Str = "", check: fn(CommandResult)) {
+  with_files(
+    rules: chained_rules + orders,
+    case: "served 2027-03-01\npretrial 2027-09-01\n{entries}",
+    scene: () => check(run_command(arguments)),
+  )
+}
+
+fn headings(result: CommandResult) -> List<Text> {
+  result.stdout.lines().filter(line => line.contains(": unknown")).map(line => Text(line)).sorted()
+}
+
+test "limits pass down a chain, and a count that can't give one isn't a failure" with scenarios {
+  with_no_trial(check: result => {
+    expect headings(result) == [
+      "audit: unknown",
+      "discovery: unknown, but no later than Wed 2027-03-31",
+      "experts: unknown, but no later than Wed 2027-03-31",
+      "mailed: unknown",
+      "opens: unknown, but no earlier than Wed 2027-03-31",
+      "reminder: unknown, but no later than Tue 2027-03-16",
+      "reply: unknown, but no earlier than Mon 2027-04-12",
+      "requests: unknown, but no later than Fri 2027-03-19",
+      "summary: unknown, but no earlier than Mon 2027-03-15 and no later than Wed 2027-03-31",
+    ]
+    expect result.exit_code == 0 and not result.stdout.contains("OUTSIDE")
+  })
+}
+
+test "a count from a limit adds days for delivery, once the method is known" with scenarios {
+  with_no_trial(entries: "notice by mail", check: result => {
+    expect headings(result).has("mailed: unknown, but no later than Tue 2027-03-16")
+    expect result.exit_code == 0
+  })
+}
