@@ -152,26 +152,45 @@ fn World.leg_day(self, leg: Leg, known: [Int?], edit skipped: List<Int>) -> Int?
   @rolled(extended, sign, edit skipped)
 }
 
-// A date, and the report's lines on the days that were skipped, or on why there's no date.
-data Outcome { day: Int?, notes: List<Text> }
+// Each list has an item for every name so far. A name that has a date has it as both limits.
+data Known { days: List<Int?>, earliest: List<Int?>, latest: List<Int?> }
 
-fn World.leg_outcome(self, leg: Leg, known: [Int?]) -> Outcome {
+// A date or its limits, and the report's lines on the days that were skipped, on why there's no
+// date, and on the limits that were counted from.
+data Outcome { day: Int?, earliest: Int?, latest: Int?, notes: List<Text> }
+
+fn World.leg_outcome(self, leg: Leg, known: Known) -> Outcome {
   var skipped = List<Int>()
-  if @leg_day(leg, known, edit skipped) is some(day) {
-    return Outcome { day, notes: skipped.map(each => @skip_note(each)) }
+  if @leg_day(leg, known.days, edit skipped) is some(day) {
+    return Outcome { day, earliest: day, latest: day, notes: skipped.map(each => @skip_note(each)) }
   }
 
-  source = leg.source % known.size
-  reason: Text = if known[source] is none {
-    "waiting for the date of n{source}"
-  } else if leg.adds_delivery and @method is none {
+  source = leg.source % known.days.size
+  if known.days[source] is none {
+    var notes: List<Text> = ["waiting for the date of n{source}"]
+    earliest = @leg_limit(leg, known.earliest, "no earlier than", edit notes)
+    latest = @leg_limit(leg, known.latest, "no later than", edit notes)
+    return Outcome { day: none, earliest, latest, notes }
+  }
+
+  reason: Text = if leg.adds_delivery and @method is none {
     "waiting for the delivery method of n0"
   } else {
     "OUTSIDE THE CALENDAR, which only covers {@season.written(first_day)} to "
       + @season.written(last_day)
   }
 
-  Outcome { day: none, notes: [reason] }
+  Outcome { day: none, earliest: none, latest: none, notes: [reason] }
+}
+
+fn World.leg_limit(self, leg: Leg, limits: [Int?], kind: Str, edit notes: List<Text>) -> Int? {
+  var skipped = List<Int>()
+  day = try @leg_day(leg, limits, edit skipped)
+  source = leg.source % limits.size
+  mark = if leg.is_just_a_name(limits.size) { "limit" } else { "counted from a limit" }
+  notes.push("{mark}: n{source} is {kind} {@season.shown(try limits[source])}")
+  notes.append(skipped.map(each => @skip_note(each)))
+  day
 }
 
 fn World.skip_note(self, day: Int) -> Text {
@@ -188,7 +207,7 @@ fn World.skip_note(self, day: Int) -> Text {
 fn Season.shown(self, day: Int) -> Text { "{weekdays[@weekday(day)][..3]} {@written(day)}" }
 
 // Its first note is the heading of its part of the report.
-fn World.shape_outcome(self, shape: Shape, known: [Int?]) -> Outcome {
+fn World.shape_outcome(self, shape: Shape, known: Known) -> Outcome {
   legs: List<Leg> = match shape {
     :one(leg) => [leg]
     :earlier(a, b) | :later(a, b) => [a, b]
@@ -196,17 +215,30 @@ fn World.shape_outcome(self, shape: Shape, known: [Int?]) -> Outcome {
 
   outcomes = legs.map(leg => @leg_outcome(leg, known))
   days = outcomes.filter_map(outcome => outcome.day)
-  is_earlier = shape is :earlier(_, _)
-  day = if days.size < legs.size { none } else if is_earlier { days.min() } else { days.max() }
-  verdict: Text = if day is some(final) {
-    @season.shown(final)
-  } else if days is [limit] {
-    "unknown, but no {if is_earlier { "later" } else { "earlier" }} than {@season.shown(limit)}"
-  } else {
-    "unknown"
+  day = if days.size < legs.size { none } else { shape.pick(days) }
+  earliest = shape.pick(outcomes.map(outcome => outcome.earliest else -unlimited))
+  latest = shape.pick(outcomes.map(outcome => outcome.latest else unlimited))
+
+  var verdict = if day is some(final) { @season.shown(final) } else { "unknown" }
+  if day is none and earliest is some(limit) {
+    verdict.add(", but no earlier than {@season.shown(limit)}")
   }
 
-  Outcome { day, notes: ["n{known.size}: {verdict}"] + outcomes.flat_map(outcome => outcome.notes) }
+  if day is none and latest is some(limit) {
+    verdict.add(if earliest is none { ", but" } else { " and" })
+    verdict.add(" no later than {@season.shown(limit)}")
+  }
+
+  notes = ["n{known.days.size}: {verdict}"] + outcomes.flat_map(outcome => outcome.notes)
+  Outcome { day, earliest, latest, notes }
+}
+
+// A side with no limit may be this far off.
+const unlimited = 1_000_000
+
+fn Shape.pick(self, days: [Int]) -> Int? {
+  day = try if self is :earlier(_, _) { days.min() } else { days.max() }
+  if day.abs() == unlimited { none } else { day }
 }
 
 fn Leg.words(self, known: Int) -> Text {
@@ -263,31 +295,34 @@ fn World.case_text(self) -> Text {
   text
 }
 
-// Returns each deadline's heading and date.
-fn check(world: World) -> List<(Text, Int?)> {
+// Returns what the report says of each deadline.
+fn check(world: World) -> List<Outcome> {
   book = Rulebook.new(parse.read_rules(world.rules_text()))
   calendar = parse.read_calendar(world.calendar_text())
   schedule = deadlines.derive(calendar, book, parse.read_case(world.case_text()))
   sections =
     report.lines(schedule, calendar).split_where(line => line == "").map(lines => notes_in(lines))
 
-  var known = List<Int?>(), headings = List<(Text, Int?)>(), is_outside = false
-  for day in world.events { known.push(day.map(number => Int(number))) }
+  events = world.events.map(day => day.map(number => Int(number)))
+  var known = Known { days: events, earliest: events, latest: events }
+  var outcomes = List<Outcome>(), is_outside = false
   for shape in world.shapes {
     outcome = world.shape_outcome(shape, known)
-    expect sections.filter(notes => notes[0].starts_with("n{known.size}:")) == [outcome.notes]
+    expect sections.filter(notes => notes[0].starts_with("n{known.days.size}:")) == [outcome.notes]
     is_outside = is_outside or outcome.notes.any(note => note.starts_with("OUTSIDE"))
-    known.push(outcome.day)
-    headings.push((outcome.notes[0], outcome.day))
+    known.days.push(outcome.day)
+    known.earliest.push(outcome.earliest)
+    known.latest.push(outcome.latest)
+    outcomes.push(outcome)
   }
 
   expect schedule.needs_attention() == is_outside
-  for at, day in known {
+  for at, day in known.days {
     expect schedule.dates.get("n{at}").map(date => "{date}")
       == day.map(number => world.season.written(number))
   }
 
-  headings
+  outcomes
 }
 
 fn notes_in(section: [Text]) -> List<Text> {
@@ -356,6 +391,31 @@ test "each set of closed weekdays agrees with the model, through a chain with ba
   }
 }
 
+test "every kind of count from a deadline's limits agrees with the model, down a chain" {
+  set_time_limit(120s)
+  (kind, is_forward) = (each(Kind.all), each(true, false))
+  method = Method.all.get(each(0..=Method.all.size))  // The last is an unknown method.
+  near = Leg { amount: 0, kind: :days, is_forward: true, source: 0, adds_delivery: false }
+  leg = Leg { amount: 4, kind, is_forward, source: 3, adds_delivery: true }
+  shapes: Shapes = [
+    :earlier(Leg { ..near, amount: 9 }, Leg { ..near, source: 1 }),
+    :later(Leg { ..near, source: 2, is_bare: true }, near),  // This has both limits.
+    :one(leg),
+    :earlier(Leg { ..leg, source: 4, is_bare: true }, Leg { ..near, source: 3 }),
+    :later(Leg { ..leg, source: 5 }, Leg { ..leg, source: 2 }),
+  ]
+  for day in 125..=235 by 3 {
+    _ = check(World {
+      season: :leap_year,
+      weekend: none,
+      holidays: [130, 151, 169, 186, 187, 230],
+      events: [day, none],
+      method,
+      shapes,
+    })
+  }
+}
+
 test "once the rest is entered, a date keeps to the limit that the report gave" (
   world: World,
   first: Day,
@@ -369,11 +429,10 @@ test "once the rest is entered, a date keeps to the limit that the report gave" 
   }
 
   finals = check(full)
-  for at, (heading, day) in check(world) {
-    final = finals[at].1
-    if day is not none { expect final == day }
-    (date, limit) = (world.season.written(final else continue), heading.last_bytes(10))
-    if heading.contains("no later than") { expect date[..] <= limit }
-    if heading.contains("no earlier than") { expect date[..] >= limit }
+  for at, shown in check(world) {
+    if shown.day is not none { expect finals[at].day == shown.day }
+    final = finals[at].day else continue
+    if shown.latest is some(limit) { expect final <= limit }
+    if shown.earliest is some(limit) { expect final >= limit }
   }
 }
