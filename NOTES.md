@@ -4,9 +4,6 @@
 - **Should an order be checked against what an unknown deadline's rule already shows?** It isn't. If
   discovery closes "no later than 22 February", and a hearing on 1 September has to come before it,
   nothing is flagged until discovery has its date. Checking the limit would warn sooner.
-- **Should "no later than" be passed on to other deadlines?** It isn't. The earliest of three dates
-  takes two rules, and the second may say "no later than 2 August" while the first says "no later
-  than 22 February". That's true, but someone could rely on August. Passing it on would say February.
 
 ## Rules that must always hold
 1. A deadline never lands on a day when the court is closed.
@@ -17,7 +14,8 @@
 5. Circular rules are refused, and I'm told their names.
 6. If my dates break an order that the firm requires, I'm told. If they don't, I'm not.
 7. What I've been told stays true as I enter the rest of a case. A date doesn't change, and a
-   deadline keeps to its "no later than" or "no earlier than".
+   deadline keeps to every limit that I was shown: its "no later than" and its "no earlier than".
+8. No limit is looser than the rules for limits in README.md give.
 
 ## Other rules
 - A period rolls once, after its days for delivery, unless its method says `after rolling`.
@@ -34,8 +32,8 @@
 - A count of 0 days or 0 court days still rolls. So a rule can't use a bare event as one side of
   `earlier of` or `later of`: it has to say `0 days after` or `0 days before` it.
 - If a rule adds days for delivery and the case gives no method, the deadline is unknown.
-- "No later than" and "no earlier than" come only from a side of that rule which has a date. They
-  aren't passed on to the deadlines that depend on it.
+- A count from a limit that gives no limit isn't shown. The report just says that it's waiting for
+  the deadline that it counts from.
 - A flagged deadline keeps its date, and those that depend on it are still counted.
 - Orders are followed through names that have no date. For that, an unknown date may be any day,
   open or closed, whatever its own rule says.

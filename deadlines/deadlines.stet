@@ -10,6 +10,7 @@ part lemmas/deadlines
 import time { Date }
 import ./calendar { Calendar }
 import ./counting { Counting, Delivery }
+import ./limit { Limits, limits_of }
 import ./rulebook { Choice, Formula, Rule, Rulebook, Term }
 import ./sequence { Conflict, find_conflicts }
 import ./step
@@ -50,41 +51,50 @@ pub fn Working.date(self) -> Date? {
   }
 }
 
-// There's a working for each of the rule's terms.
-pub data Deadline { rule: Rule, date: Date?, workings: List<Working> }
-  where workings.size == if rule.formula is :single(_) { 1 } else { 2 }
+// One term of a rule. If the deadline that it depends on has limits in place of a date, the term is
+// also worked out from each of those. A working from a limit that has no date just gives no limit.
+pub data Side { working: Working, from_earliest: Working? = none, from_latest: Working? = none }
 
-// What's already certain of a deadline that has no date yet.
-pub type Limit = no_later_than(Date) | no_earlier_than(Date)
+pub fn Side.limits(self) -> Limits {
+  // The claims of `Deadline.limits` rely on this function, so it has its own.
+  claim result.earliest == (@working.date() else @from_earliest?.date())
+  claim result.latest == (@working.date() else @from_latest?.date())
 
-// One known side of a choice already limits the deadline. `limits_are_kept` proves that it does.
-pub fn Deadline.limit(self) -> Limit? {
-  claim (result is not none)
-    == (@date is none
-      and @rule.formula is :choice(_, _, _)
-      and (@workings[0].date() is none) != (@workings[1].date() is none))
+  if @working.date() is some(date) { return Limits { earliest: date, latest: date } }
+  Limits { earliest: @from_earliest?.date(), latest: @from_latest?.date() }
+}
+
+// There's a side for each of the rule's terms.
+pub data Deadline { rule: Rule, date: Date?, sides: List<Side> }
+  where sides.size == if rule.formula is :single(_) { 1 } else { 2 }
+
+// A deadline that has its date has no limits. `limits_are_kept` proves that it keeps to those that
+// it had.
+pub fn Deadline.limits(self) -> Limits {
+  claim if @date is not none { result.earliest is none and result.latest is none }
 
   // A looser limit would be kept too, but would suggest that there's more time than there is.
-  claim if result is some(:no_later_than(date) | :no_earlier_than(date)) {
-    any working in @workings { working.date() == date }
+  claim if @date is none and @rule.formula is :single(_) { result == @sides[0].limits() }
+  claim if @date is none and @rule.formula is :choice(choice, _, _) {
+    are_chosen(result, choice, @sides[0].limits(), @sides[1].limits())
   }
 
-  if @date is not none { return none }
-  :choice(choice, _, _) = @rule.formula else return none
-  known = match (@workings[0].date(), @workings[1].date()) {
-    (some(date), none) | (none, some(date)) => date
-    else => return none
-  }
-
+  if @date is not none { return Limits {} }
+  first = @sides[0].limits()
+  :choice(choice, _, _) = @rule.formula else return first
+  second = @sides[1].limits()
+  earliest = choose(choice, first.earliest, second.earliest)
+  latest = choose(choice, first.latest, second.latest)
   match choice {
-    :earlier => :no_later_than(known)
-    :later => :no_earlier_than(known)
+    :earlier => Limits { earliest, latest: latest else first.latest else second.latest }
+    :later => Limits { earliest: earliest else first.earliest else second.earliest, latest }
   }
 }
 
 pub data Schedule {
   deadlines: List<Deadline>,  // One for each rule, in the rulebook's order.
   dates: Map<Text, Date>,     // Every event and deadline that has a date.
+  limits: Map<Text, Limits>,  // Every deadline that has none.
   // Impossible sequences. The dates in them are left as they were counted.
   conflicts: List<Conflict>,
 }
@@ -94,10 +104,11 @@ pub data Schedule {
 pub fn Schedule.needs_attention(self) -> Bool {
   claim result
     == (@conflicts.size > 0 or any deadline in @deadlines {
-      any working in deadline.workings { working is :outside_calendar }
+      any side in deadline.sides { side.working is :outside_calendar }
     })
 
-  not @conflicts.is_empty() or @deadlines.any(deadline => deadline.workings.has(:outside_calendar))
+  not @conflicts.is_empty()
+    or @deadlines.any(deadline => deadline.sides.any(side => side.working is :outside_calendar))
 }
 
 pub fn derive(calendar: Calendar, book: Rulebook, case: Case) -> Schedule fails CaseError {
@@ -112,9 +123,19 @@ pub fn derive(calendar: Calendar, book: Rulebook, case: Case) -> Schedule fails 
       }
   }
 
-  // Each deadline follows from the final dates, so none was worked out too soon.
+  // `limits` has each deadline's own, and an event has none.
   claim if succeeds {
-    every deadline in result.deadlines { deadline.follows_rule(calendar, book, case, result.dates) }
+    (every event in book.events { not result.limits.has(event) })
+      and every deadline in result.deadlines {
+        limits_of(deadline.rule.name, result.limits) == deadline.limits()
+      }
+  }
+
+  // Each deadline follows from the final dates and limits, so none was worked out too soon.
+  claim if succeeds {
+    every deadline in result.deadlines {
+      deadline.follows_rule(calendar, book, case, result.dates, result.limits)
+    }
   }
 
   // No deadline is on a closed day, or has a date when something that it depends on has none.
@@ -130,8 +151,8 @@ pub fn derive(calendar: Calendar, book: Rulebook, case: Case) -> Schedule fails 
   // A deadline only lacks a date if it's waiting for something, or a count leaves the calendar.
   claim if succeeds {
     every deadline in result.deadlines {
-      (deadline.date is none) == any working in deadline.workings {
-        working is :needs_date(_) | :needs_delivery(_) | :outside_calendar
+      (deadline.date is none) == any side in deadline.sides {
+        side.working is :needs_date(_) | :needs_delivery(_) | :outside_calendar
       }
     }
   }
@@ -155,41 +176,58 @@ pub fn derive(calendar: Calendar, book: Rulebook, case: Case) -> Schedule fails 
   }
 
   case.check(book)
-  var dates = case.dates, deadlines = List<Deadline>()
+  var dates = case.dates, limits = Map<Text, Limits>(), deadlines = List<Deadline>()
   for at, rule in book.rules {
     invariant deadlines.size == at
     invariant every event in book.events { dates.get(event) == case.dates.get(event) }
+    invariant every event in book.events { not limits.has(event) }
     invariant every later in at..book.rules.size { not dates.has(book.rules[later].name) }
+    invariant every later in at..book.rules.size { not limits.has(book.rules[later].name) }
     invariant every done, deadline in deadlines {
       deadline.rule == book.rules[done] and dates.get(book.rules[done].name) == deadline.date
     }
 
-    invariant every deadline in deadlines { deadline.follows_rule(calendar, book, case, dates) }
+    invariant every done, deadline in deadlines {
+      limits_of(book.rules[done].name, limits) == deadline.limits()
+    }
+
+    invariant every deadline in deadlines {
+      deadline.follows_rule(calendar, book, case, dates, limits)
+    }
+
     invariant every deadline in deadlines {
       if deadline.date is some(date) { calendar.is_open(date) }
     }
 
-    deadline = apply(rule, calendar, book, case, dates)
+    deadline = apply(rule, calendar, book, case, dates, limits)
     prove if deadline.date is some(date) { calendar.is_open(date) }
 
-    // No rule so far names this one, so its date can't upset a deadline that's already derived.
-    spec before = dates
-    if deadline.date is some(date) { dates[rule.name] = date }
+    // No rule so far names this one, so it can't upset a deadline that's already derived.
+    spec old_dates = dates
+    spec old_limits = limits
+    match deadline.date {
+      some(date) => dates[rule.name] = date
+      none => limits[rule.name] = deadline.limits()
+    }
+
     prove every done in 0..=at {
       every term in book.rules[done].formula.terms() {
-        dates.get(term.source()) == before.get(term.source())
+        dates.get(term.source()) == old_dates.get(term.source())
+          and limits.get(term.source()) == old_limits.get(term.source())
       }
     }
 
-    prove every done in 0..at { deadlines[done].follows_rule(calendar, book, case, dates) } by {
-      still_follows(deadlines[done], calendar, book, case, before, dates)
+    prove every done in 0..at {
+      deadlines[done].follows_rule(calendar, book, case, dates, limits)
+    } by {
+      still_follows(deadlines[done], calendar, book, case, old_dates, old_limits, dates, limits)
     }
 
-    proof still_follows(deadline, calendar, book, case, before, dates)
+    proof still_follows(deadline, calendar, book, case, old_dates, old_limits, dates, limits)
     deadlines.push(deadline)
   }
 
-  Schedule { deadlines, dates, conflicts: find_conflicts(book, dates) }
+  Schedule { deadlines, dates, limits, conflicts: find_conflicts(book, dates) }
 }
 
 // A misspelled event would otherwise just leave its deadlines unknown.
@@ -212,20 +250,22 @@ fn apply(
   book: Rulebook,
   case: Case,
   dates: Map<Text, Date>,
+  limits: Map<Text, Limits>,
 ) -> Deadline {
   proved require case.fits(book)
 
-  claim result.rule == rule and result.follows_rule(calendar, book, case, dates)
+  claim result.rule == rule and result.follows_rule(calendar, book, case, dates, limits)
 
   match rule.formula {
     :single(term) => {
-      working = work_out(term, calendar, book, case, dates.get(term.source()))
-      Deadline { rule, date: working.date(), workings: [working] }
+      side = side_for(term, calendar, book, case, dates, limits)
+      Deadline { rule, date: side.working.date(), sides: [side] }
     }
     :choice(choice, first, second) => {
-      one = work_out(first, calendar, book, case, dates.get(first.source()))
-      other = work_out(second, calendar, book, case, dates.get(second.source()))
-      Deadline { rule, date: choose(choice, one.date(), other.date()), workings: [one, other] }
+      one = side_for(first, calendar, book, case, dates, limits)
+      other = side_for(second, calendar, book, case, dates, limits)
+      date = choose(choice, one.working.date(), other.working.date())
+      Deadline { rule, date, sides: [one, other] }
     }
   }
 }
@@ -237,7 +277,27 @@ fn choose(choice: Choice, first: Date?, second: Date?) -> Date? {
   }
 }
 
-// `source` is the date of what the term depends on.
+fn side_for(
+  term: Term,
+  calendar: Calendar,
+  book: Rulebook,
+  case: Case,
+  dates: Map<Text, Date>,
+  limits: Map<Text, Limits>,
+) -> Side {
+  proved require case.fits(book)
+
+  claim result.follows_term(term, calendar, book, case, dates, limits)
+
+  source = limits_of(term.source(), limits)
+  Side {
+    working: work_out(term, calendar, book, case, dates.get(term.source())),
+    from_earliest: source.earliest.map(date => work_out(term, calendar, book, case, date)),
+    from_latest: source.latest.map(date => work_out(term, calendar, book, case, date)),
+  }
+}
+
+// `source` is the date of what the term depends on, or one of its limits.
 fn work_out(term: Term, calendar: Calendar, book: Rulebook, case: Case, source: Date?) -> Working {
   proved require case.fits(book)
 
@@ -259,7 +319,7 @@ fn work_out(term: Term, calendar: Calendar, book: Rulebook, case: Case, source: 
 }
 
 // As more of a case is entered, or the calendar is made longer, no date that was given changes, and
-// a deadline that gets its date keeps to the limit that it had.
+// a deadline that gets its date keeps to the limits that it had.
 pub proof fn limits_are_kept(
   book: Rulebook,
   calendar: Calendar,
@@ -287,11 +347,7 @@ pub spec fn Case.extends(self, other: Case) -> Bool {
 pub spec fn Deadline.is_kept_by(self, final: Date?) -> Bool {
   if @date is not none { return final == @date }
   date = final else return true
-  match @limit() {
-    some(:no_later_than(latest)) => date <= latest
-    some(:no_earlier_than(earliest)) => date >= earliest
-    none => true
-  }
+  @limits().allow(time.epoch_day(date))
 }
 
 pub spec fn Case.fits(self, book: Rulebook) -> Bool {
@@ -305,15 +361,16 @@ pub spec fn Deadline.follows_rule(
   book: Rulebook,
   case: Case,
   dates: Map<Text, Date>,
+  limits: Map<Text, Limits>,
 ) -> Bool {
   match @rule.formula {
-    :single(term) => @workings.size == 1
-      and @workings[0].explains(term, calendar, book, case, dates.get(term.source()))
-      and @date == @workings[0].date()
-    :choice(choice, first, second) => @workings.size == 2
-      and @workings[0].explains(first, calendar, book, case, dates.get(first.source()))
-      and @workings[1].explains(second, calendar, book, case, dates.get(second.source()))
-      and is_chosen(@date, choice, @workings[0].date(), @workings[1].date())
+    :single(term) => @sides.size == 1
+      and @sides[0].follows_term(term, calendar, book, case, dates, limits)
+      and @date == @sides[0].working.date()
+    :choice(choice, first, second) => @sides.size == 2
+      and @sides[0].follows_term(first, calendar, book, case, dates, limits)
+      and @sides[1].follows_term(second, calendar, book, case, dates, limits)
+      and is_chosen(@date, choice, @sides[0].working.date(), @sides[1].working.date())
   }
 }
 
@@ -325,6 +382,45 @@ spec fn is_chosen(chosen: Date?, choice: Choice, first: Date?, second: Date?) ->
       date <= one and date <= other
     } else {
       date >= one and date >= other
+    }
+}
+
+// One side is enough to keep the earlier of two from being late, but it takes both to keep it from
+// being early. The later of two is the mirror image.
+pub spec fn are_chosen(chosen: Limits, choice: Choice, first: Limits, second: Limits) -> Bool {
+  match choice {
+    :earlier => is_chosen(chosen.earliest, choice, first.earliest, second.earliest)
+      and is_chosen_from_either(chosen.latest, choice, first.latest, second.latest)
+    :later => is_chosen_from_either(chosen.earliest, choice, first.earliest, second.earliest)
+      and is_chosen(chosen.latest, choice, first.latest, second.latest)
+  }
+}
+
+spec fn is_chosen_from_either(chosen: Date?, choice: Choice, first: Date?, second: Date?) -> Bool {
+  if first is none { return chosen == second }
+  if second is none { return chosen == first }
+  is_chosen(chosen, choice, first, second)
+}
+
+// The term is worked out from its source's date, and from each limit that its source has.
+spec fn Side.follows_term(
+  self,
+  term: Term,
+  calendar: Calendar,
+  book: Rulebook,
+  case: Case,
+  dates: Map<Text, Date>,
+  limits: Map<Text, Limits>,
+) -> Bool {
+  source = limits_of(term.source(), limits)
+  @working.explains(term, calendar, book, case, dates.get(term.source()))
+    and (@from_earliest is none) == (source.earliest is none)
+    and (@from_latest is none) == (source.latest is none)
+    and (if @from_earliest is some(working) {
+      working.explains(term, calendar, book, case, source.earliest)
+    })
+    and if @from_latest is some(working) {
+      working.explains(term, calendar, book, case, source.latest)
     }
 }
 

@@ -32,7 +32,8 @@ fn case_of(dates: [(Str, Str)], method: Str? = "mail") -> Case {
 }
 
 fn Schedule.workings(self, name: Str) -> List<Working> {
-  (@deadlines.first_where(each => each.rule.name == name) else panic("it's a rule")).workings
+  deadline = @deadlines.first_where(each => each.rule.name == name) else panic("it's a rule")
+  deadline.sides.map(side => side.working)
 }
 
 test "deadlines run forward from service, backward from a hearing, and on from each other" {
@@ -78,9 +79,10 @@ test "a case can only name the rules' events and methods" {
 
 test "one known side of a choice is a limit, until the other is known" {
   hearing = ("hearing", "2027-03-01")
-  limits = derive(court(), book(), case_of([hearing])).deadlines.filter_map(each => each.limit())
-  expect limits == [:no_later_than(date("2027-02-19")), :no_earlier_than(date("2027-02-19"))]
+  limits = derive(court(), book(), case_of([hearing])).deadlines.map(each => each.limits())
+  expect limits.filter(each => each != Limits {})
+    == [Limits { latest: date("2027-02-19") }, Limits { earliest: date("2027-02-19") }]
 
   case = each(case_of([]), case_of([hearing, ("served", "2027-02-01")]))
-  expect derive(court(), book(), case).deadlines.all(each => each.limit() is none)
+  expect derive(court(), book(), case).deadlines.all(each => each.limits() == Limits {})
 }

@@ -8,7 +8,7 @@ must terminate
 import time { Date }
 import ./calendar { Calendar, ClosedDay, weekday_of }
 import ./counting { Step }
-import ./deadlines { Deadline, Schedule, Working }
+import ./deadlines { Deadline, Schedule, Side, Working }
 import ./rulebook { Term }
 import ./sequence { Conflict }
 import ./step { Direction, Period }
@@ -49,7 +49,7 @@ fn deadline_lines(deadline: Deadline, calendar: Calendar) -> List<Text> {
     }
 
     written.push("  {lead}{term_text(term)}")
-    for line in working_lines(deadline.workings[at], term, calendar) { written.push("    {line}") }
+    for line in side_lines(deadline.sides[at], term, calendar) { written.push("    {line}") }
   }
 
   written
@@ -57,10 +57,13 @@ fn deadline_lines(deadline: Deadline, calendar: Calendar) -> List<Text> {
 
 fn verdict(deadline: Deadline) -> Text {
   if deadline.date is some(date) { return day_text(date) }
-  match deadline.limit() {
-    some(:no_later_than(date)) => "unknown, but no later than {day_text(date)}"
-    some(:no_earlier_than(date)) => "unknown, but no earlier than {day_text(date)}"
-    none => "unknown"
+  limits = deadline.limits()
+  match (limits.earliest, limits.latest) {
+    (some(earliest), some(latest)) =>
+      "unknown, but no earlier than {day_text(earliest)} and no later than {day_text(latest)}"
+    (some(earliest), none) => "unknown, but no earlier than {day_text(earliest)}"
+    (none, some(latest)) => "unknown, but no later than {day_text(latest)}"
+    (none, none) => "unknown"
   }
 }
 
@@ -71,8 +74,8 @@ fn term_text(term: Term) -> Text {
   "{period_text(count.period)} {relation} {count.from}{delivery}"
 }
 
-fn working_lines(working: Working, term: Term, calendar: Calendar) -> List<Text> {
-  match working {
+fn side_lines(side: Side, term: Term, calendar: Calendar) -> List<Text> {
+  match side.working {
     :counted(counting) => {
       var written: List<Text> = ["{day_text(counting.start)}  {term.source()}"]
       for step in counting.steps { written.append(step_lines(step, counting.direction)) }
@@ -80,10 +83,25 @@ fn working_lines(working: Working, term: Term, calendar: Calendar) -> List<Text>
     }
     :copied(date) => ["{day_text(date)}  {term.source()}"]
     :needs_date(name) => ["waiting for the date of {name}"]
+      + limit_lines(side.from_earliest, name, "no earlier than")
+      + limit_lines(side.from_latest, name, "no later than")
     :needs_delivery(event) => ["waiting for the delivery method of {event}"]
     :outside_calendar => [
       "OUTSIDE THE CALENDAR, which only covers {calendar.first} to {calendar.last}",
     ]
+  }
+}
+
+// The limit is said to be its source's, since the deadline that's being shown may not keep to it.
+fn limit_lines(working: Working?, source: Str, kind: Str) -> List<Text> {
+  match working {
+    some(:counted(counting)) => {
+      steps = counting.steps.flat_map(step => step_lines(step, counting.direction))
+      ["counted from a limit: {source} is {kind} {day_text(counting.start)}"]
+        + steps.map(line => "  {line}")
+    }
+    some(:copied(date)) => ["limit: {source} is {kind} {day_text(date)}"]
+    some(:needs_date(_) | :needs_delivery(_) | :outside_calendar) | none => []
   }
 }
 

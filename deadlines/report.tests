@@ -83,6 +83,45 @@ test "unknown deadlines come last, and say what they're waiting for" {
     """
 }
 
+test "a count from each limit is shown as one, and limits that meet don't make a date" {
+  rules = """
+    deadline a = earlier of 1 day after served and 1 day before trial
+    deadline b = later of a and 0 days after served
+    deadline c = 12 days after b
+    """
+  expect report(rules, "served 2027-02-01") == """
+    a: unknown, but no later than Tue 2027-02-02
+      the earlier of 1 calendar day after served
+        Mon 2027-02-01  served
+        Tue 2027-02-02  1 calendar day later
+      and 1 calendar day before trial
+        waiting for the date of trial
+
+    b: unknown, but no earlier than Mon 2027-02-01 and no later than Tue 2027-02-02
+      the later of a
+        waiting for the date of a
+        limit: a is no later than Tue 2027-02-02
+      and 0 calendar days after served
+        Mon 2027-02-01  served
+        Mon 2027-02-01  0 calendar days later
+
+    c: unknown, but no earlier than Tue 2027-02-16 and no later than Tue 2027-02-16
+      12 calendar days after b
+        waiting for the date of b
+        counted from a limit: b is no earlier than Mon 2027-02-01
+          Sat 2027-02-13  12 calendar days later
+            skip Sat 2027-02-13: closed on Saturdays
+            skip Sun 2027-02-14: closed on Sundays
+            skip Mon 2027-02-15: Presidents' Day
+          Tue 2027-02-16  rolled later to an open day
+        counted from a limit: b is no later than Tue 2027-02-02
+          Sun 2027-02-14  12 calendar days later
+            skip Sun 2027-02-14: closed on Sundays
+            skip Mon 2027-02-15: Presidents' Day
+          Tue 2027-02-16  rolled later to an open day
+    """
+}
+
 test "an impossible sequence names both dates" {
   case = "served 2027-02-02\ntrial 2027-02-01"
   first = "IMPOSSIBLE: served (Tue 2027-02-02) has to be"

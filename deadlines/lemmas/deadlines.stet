@@ -2,31 +2,36 @@
 
 part of deadlines
 
-// A deadline isn't affected by a date that its rule doesn't name.
+// A deadline isn't affected by the date or the limits of what its rule doesn't name.
 proof fn still_follows(
   deadline: Deadline,
   calendar: Calendar,
   book: Rulebook,
   case: Case,
-  before: Map<Text, Date>,
-  after: Map<Text, Date>,
+  old_dates: Map<Text, Date>,
+  old_limits: Map<Text, Limits>,
+  dates: Map<Text, Date>,
+  limits: Map<Text, Limits>,
 ) {
-  require deadline.follows_rule(calendar, book, case, before)
+  require deadline.follows_rule(calendar, book, case, old_dates, old_limits)
   require every term in deadline.rule.formula.terms() {
-    after.get(term.source()) == before.get(term.source())
+    dates.get(term.source()) == old_dates.get(term.source())
+      and limits.get(term.source()) == old_limits.get(term.source())
   }
 
-  claim deadline.follows_rule(calendar, book, case, after)
+  claim deadline.follows_rule(calendar, book, case, dates, limits)
 }
 
 // What `derive` claims of its deadlines.
 spec fn Schedule.is_derived(self, calendar: Calendar, book: Rulebook, case: Case) -> Bool {
   @deadlines.size == book.rules.size
     and (every event in book.events { @dates.get(event) == case.dates.get(event) })
+    and (every event in book.events { not @limits.has(event) })
     and every at, deadline in @deadlines {
       deadline.rule == book.rules[at]
         and @dates.get(deadline.rule.name) == deadline.date
-        and deadline.follows_rule(calendar, book, case, @dates)
+        and limits_of(deadline.rule.name, @limits) == deadline.limits()
+        and deadline.follows_rule(calendar, book, case, @dates, @limits)
     }
 }
 
@@ -59,7 +64,7 @@ proof fn all_are_kept(
     }
 
     prove every at, term in terms {
-      if before.workings[at].date() is some(date) { after.workings[at].date() == date }
+      if before.sides[at].working.date() is some(date) { after.sides[at].working.date() == date }
     } by {
       working_is_kept(
         term,
@@ -67,10 +72,10 @@ proof fn all_are_kept(
         calendar,
         case,
         now.dates.get(term.source()),
-        before.workings[at],
+        before.sides[at].working,
         longer,
         fuller,
-        after.workings[at],
+        after.sides[at].working,
       )
     }
 

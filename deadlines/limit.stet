@@ -1,0 +1,21 @@
+// What's already certain of a deadline that has no date yet.
+
+pub module
+
+import time { Date }
+
+// A deadline's "no earlier than" and "no later than". It may have either, both or neither.
+pub data Limits { earliest: Date? = none, latest: Date? = none }
+
+// A name that isn't listed has no limits.
+pub fn limits_of(name: Str, limits: Map<Text, Limits>) -> Limits {
+  claim result
+    == if limits.has(name) { limits[name] } else { Limits { earliest: none, latest: none } }
+
+  limits.get(name) else Limits {}
+}
+
+pub spec fn Limits.allow(self, day: Int) -> Bool {
+  (if @earliest is some(date) { day >= time.epoch_day(date) })
+    and if @latest is some(date) { day <= time.epoch_day(date) }
+}
