@@ -164,3 +164,52 @@ test "a count from a limit adds days for delivery, once the method is known" wit
     expect result.exit_code == 0
   })
 }
+
+// The report begins with this flag, or has none. Either way, the orders change nothing else in it.
+fn expect_flag(orders: Str, entries: Str, flag: Str?) {
+  with_no_trial(orders, entries, result => {
+    scenarios.write_file("rules", chained_rules)
+    plain = run_command(arguments).stdout
+    expect result == match flag {
+      some(text) => CommandResult { exit_code: 1, stdout: "IMPOSSIBLE: {text}\n\n{plain}" }
+      none => CommandResult { exit_code: 0, stdout: plain }
+    }
+  })
+}
+
+test "a hearing that can't come before a deadline's limit is flagged" with scenarios {
+  (weekday, day) = each(("Tue", "2027-06-01"), ("Wed", "2027-03-31"))
+  expect_flag(
+    "order hearing before discovery",
+    "hearing {day}",
+    "hearing ({weekday} {day}) has to be before discovery (limit: no later than Wed 2027-03-31)",
+  )
+}
+
+test "a limit is followed through orders on other unknown names" with scenarios {
+  expect_flag(
+    "order reply before notice\norder notice before hearing",
+    "hearing 2027-04-13",
+    "reply (limit: no earlier than Mon 2027-04-12) has to be at least 2 days before "
+      + "hearing (Tue 2027-04-13), since notice comes between them",
+  )
+}
+
+test "two limits that break an order are flagged" with scenarios {
+  expect_flag(
+    "order reply before discovery",
+    "",
+    "reply (limit: no earlier than Mon 2027-04-12) has to be before "
+      + "discovery (limit: no later than Wed 2027-03-31)",
+  )
+}
+
+test "orders that can just be kept within the limits aren't flagged" with scenarios {
+  (orders, day) = each(
+    ("order hearing before discovery", "2027-03-30"),
+    ("order hearing on or before discovery", "2027-03-31"),
+    ("order reply before notice\norder notice before hearing", "2027-04-14"),
+    ("order discovery before requests", "2027-03-30"),  // Only their rules say that it can't be.
+  )
+  expect_flag(orders, "hearing {day}", none)
+}
