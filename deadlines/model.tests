@@ -55,6 +55,10 @@ data Leg {
 type Shape = one(Leg) | earlier(Leg, Leg) | later(Leg, Leg)
 type Shapes = List<Shape> where it.size <= 5
 
+// An order between two of the events and rules.
+data Link { first: Small, second: Small, allows_same_day: Bool }
+type Links = List<Link> where it.size <= 5
+
 // With no `weekend`, the calendar has no "closed" line.
 data World {
   season: Season,
@@ -63,6 +67,7 @@ data World {
   events: [Day?; 2],
   method: Method?,
   shapes: Shapes,
+  links: Links = [],
 }
 
 fn Leg.size(self) -> Int {
@@ -241,6 +246,38 @@ fn Shape.pick(self, days: [Int]) -> Int? {
   if day.abs() == unlimited { none } else { day }
 }
 
+// The links, less any that would close a circle, since the rules would then be refused.
+fn World.orders(self) -> List<Link> {
+  var orders = List<Link>()
+  for link in @links {
+    (first, second) = (link.first % (@shapes.size + 2), link.second % (@shapes.size + 2))
+    if not leads(second, first, orders) { orders.push(Link { ..link, first, second }) }
+  }
+
+  orders
+}
+
+fn leads(from: Int, to: Int, orders: [Link]) -> Bool {
+  from == to or orders.any(order => order.first == from and leads(order.second, to, orders))
+}
+
+// Puts each name on its last day, and then moves it back only as far as the orders force it.
+fn can_keep(orders: [Link], known: Known) -> Bool {
+  var days = known.latest.map(day => day else unlimited)
+  for _ in orders {
+    for order in orders {
+      gap = if order.allows_same_day { 0 } else { 1 }
+      days[order.first] = min(days[order.first], days[order.second] - gap)
+    }
+  }
+
+  for at, earliest in known.earliest {
+    if days[at] < (earliest else -unlimited) { return false }
+  }
+
+  true
+}
+
 fn Leg.words(self, known: Int) -> Text {
   if @is_just_a_name(known) { return "n{@source % known}" }
   "{@size()} {@kind.words} {if @is_forward { "after" } else { "before" }} n{@source % known}"
@@ -260,6 +297,11 @@ fn World.rules_text(self) -> Text {
     }
 
     text.add("deadline n{known} = {formula}\n")
+  }
+
+  for order in @orders() {
+    relation = if order.allows_same_day { "on or before" } else { "before" }
+    text.add("order n{order.first} {relation} n{order.second}\n")
   }
 
   text
@@ -316,7 +358,9 @@ fn check(world: World) -> List<Outcome> {
     outcomes.push(outcome)
   }
 
-  expect schedule.needs_attention() == is_outside
+  is_possible = can_keep(world.orders(), known)
+  expect sections.any(notes => notes.any(note => note.starts_with("IMPOSSIBLE"))) == not is_possible
+  expect schedule.needs_attention() == (is_outside or not is_possible)
   for at, day in known.days {
     expect schedule.dates.get("n{at}").map(date => "{date}")
       == day.map(number => world.season.written(number))
@@ -414,6 +458,31 @@ test "every kind of count from a deadline's limits agrees with the model, down a
       shapes,
     })
   }
+}
+
+test "two orders in a row agree with the model, between any dates, limits and unknown events" {
+  set_time_limit(120s)
+  (first, middle, last) = (each(0..7), each(0..7), each(0..7))
+  near = Leg { amount: 0, kind: :days, is_forward: true, source: 0, adds_delivery: false }
+  (next, unknown) = (Leg { ..near, amount: 1 }, Leg { ..near, source: 1 })
+  _ = check(World {
+    season: :summer,
+    weekend: none,
+    holidays: [],
+    events: [each(140, 141), none],  // After the second, a Friday, only a closed day may fit.
+    method: none,
+    shapes: [
+      :earlier(next, unknown),
+      :later(next, unknown),
+      :later(near, Leg { ..near, source: 2, is_bare: true }),
+      :one(Leg { ..next, source: 4 }),
+      :one(next),
+    ],
+    links: [
+      Link { first, second: middle, allows_same_day: each(true, false) },
+      Link { first: middle, second: last, allows_same_day: each(true, false) },
+    ],
+  })
 }
 
 test "once the rest is entered, a date keeps to the limit that the report gave" (
