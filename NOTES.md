@@ -1,9 +1,7 @@
 # Notes
 
 ## Open questions about the spec
-- **Should an order be checked against what an unknown deadline's rule already shows?** It isn't. If
-  discovery closes "no later than 22 February", and a hearing on 1 September has to come before it,
-  nothing is flagged until discovery has its date. Checking the limit would warn sooner.
+None.
 
 ## Rules that must always hold
 1. A deadline never lands on a day when the court is closed.
@@ -12,7 +10,8 @@
 3. The counting that I'm shown is the counting that gave the date, and each step of it is right.
 4. A deadline that depends on something unknown stays unknown, and every other one gets its date.
 5. Circular rules are refused, and I'm told their names.
-6. If my dates break an order that the firm requires, I'm told. If they don't, I'm not.
+6. If my dates and their limits break an order that the firm requires, I'm told. If they don't, I'm
+   not.
 7. What I've been told stays true as I enter the rest of a case. A date doesn't change, and a
    deadline keeps to every limit that I was shown: its "no later than" and its "no earlier than".
 8. No limit is looser than the rules for limits in README.md give.
@@ -35,8 +34,7 @@
 - A count from a limit that gives no limit isn't shown. The report just says that it's waiting for
   the deadline that it counts from.
 - A flagged deadline keeps its date, and those that depend on it are still counted.
-- Orders are followed through names that have no date. For that, an unknown date may be any day,
-  open or closed, whatever its own rule says.
+- Orders are followed on past a limit that they break, so one wrong date may give several flags.
 - Orders that form a circle are refused by name, even if all of them allow the same day.
 - A line ends at any of Unicode's line breaks, including a bare carriage return and a form feed.
 - An event's name can't begin with `#`, since its line in a case would be a comment.

@@ -95,7 +95,7 @@ pub data Schedule {
   deadlines: List<Deadline>,  // One for each rule, in the rulebook's order.
   dates: Map<Text, Date>,     // Every event and deadline that has a date.
   limits: Map<Text, Limits>,  // Every deadline that has none.
-  // Impossible sequences. The dates in them are left as they were counted.
+  // Impossible sequences. The dates and limits in them are left as they were counted.
   conflicts: List<Conflict>,
 }
 
@@ -160,18 +160,22 @@ pub fn derive(calendar: Calendar, book: Rulebook, case: Case) -> Schedule fails 
   // A broken order is flagged, and a case that's possible isn't.
   claim if succeeds {
     (every order in book.orders {
-      sequence.is_reported_if_broken(order, result.dates, result.conflicts)
+      sequence.is_reported_if_broken(order, result.dates, result.limits, result.conflicts)
     })
       and every days: Map<Text, Int> {
-        if sequence.is_possible(days, book.orders, result.dates) { result.conflicts.is_empty() }
+        if sequence.is_possible(days, book.orders, result.dates, result.limits) {
+          result.conflicts.is_empty()
+        }
       }
   }
 
   // Each conflict is true, and none is missed because a date between its two is unknown.
   claim if succeeds {
-    (every conflict in result.conflicts { conflict.is_true(book.orders, result.dates) })
+    (every conflict in result.conflicts {
+      conflict.is_true(book.orders, result.dates, result.limits)
+    })
       and every chain: sequence.Chain {
-        chain.is_reported_if_broken(book.orders, result.dates, result.conflicts)
+        chain.is_reported_if_broken(book.orders, result.dates, result.limits, result.conflicts)
       }
   }
 
@@ -227,7 +231,7 @@ pub fn derive(calendar: Calendar, book: Rulebook, case: Case) -> Schedule fails 
     deadlines.push(deadline)
   }
 
-  Schedule { deadlines, dates, limits, conflicts: find_conflicts(book, dates) }
+  Schedule { deadlines, dates, limits, conflicts: find_conflicts(book, dates, limits) }
 }
 
 // A misspelled event would otherwise just leave its deadlines unknown.

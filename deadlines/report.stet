@@ -10,7 +10,7 @@ import ./calendar { Calendar, ClosedDay, weekday_of }
 import ./counting { Step }
 import ./deadlines { Deadline, Schedule, Side, Working }
 import ./rulebook { Term }
-import ./sequence { Conflict }
+import ./sequence { Conflict, Dated }
 import ./step { Direction, Period }
 
 // Impossible sequences come first, then the deadlines by date, and then those that are unknown.
@@ -35,9 +35,14 @@ fn conflict_line(conflict: Conflict) -> Text {
   }
 
   reason = if conflict.through is some(name) { ", since {name} comes between them" } else { "" }
-  (first, second) = (conflict.first, conflict.second)
-  "IMPOSSIBLE: {first.name} ({day_text(first.date)}) has to be {relation} "
-    + "{second.name} ({day_text(second.date)}){reason}"
+  "IMPOSSIBLE: {dated_text(conflict.first, "no earlier than")} has to be {relation} "
+    + "{dated_text(conflict.second, "no later than")}{reason}"
+}
+
+// `kind` is which limit the date is, if it's one.
+fn dated_text(dated: Dated, kind: Str) -> Text {
+  mark = if dated.is_limit { "limit: {kind} " } else { "" }
+  "{dated.name} ({mark}{day_text(dated.date)})"
 }
 
 fn deadline_lines(deadline: Deadline, calendar: Calendar) -> List<Text> {

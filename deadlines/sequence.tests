@@ -6,7 +6,11 @@ fn before(first: Str, second: Str, allows_same_day: Bool = false) -> Order {
 }
 
 // Gives a, b, c and d these days of March.
-fn conflicts_of(orders: List<Order>, days: [Int?]) -> List<Conflict> {
+fn conflicts_of(
+  orders: List<Order>,
+  days: [Int?],
+  limits: Map<Text, Limits> = Map(),
+) -> List<Conflict> {
   names: List<Text> = ["a", "b", "c", "d"]
   book = Rulebook.new(Draft { events: names, orders }) catch _ { panic("the orders are valid") }
   var dates = Map<Text, Date>()
@@ -14,7 +18,7 @@ fn conflicts_of(orders: List<Order>, days: [Int?]) -> List<Conflict> {
     dates[names[at]] = date("2027-03-01").with_day(day else continue)
   }
 
-  find_conflicts(book, dates)
+  find_conflicts(book, dates, limits)
 }
 
 test "an order says whether the same day will do" {
@@ -34,6 +38,15 @@ test "an unknown date needs room between its neighbors" {
       least_days: 2,
       through: "b",
     },
+  ]
+}
+
+test "a broken limit doesn't hide a date beyond it that's too soon as well" {
+  limits = Map<Text, Limits>.of_pairs([("b", Limits { latest: date("2027-03-05") })])
+  conflicts = conflicts_of([before("a", "b"), before("b", "c")], [9, none, 8], limits)
+  expect conflicts.map(each => each.second) == [
+    Dated { name: "b", date: date("2027-03-05"), is_limit: true },
+    Dated { name: "c", date: date("2027-03-08") },
   ]
 }
 
