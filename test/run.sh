@@ -12,6 +12,22 @@ awk 'BEGIN { for (i = 100000; i > 0; i--) print "deadline d" i " = 1 court day a
 test "$(grep -c '^d[0-9]*: [MTWF]' out)" = 100000
 grep -qx 'd100000: Mon 2410-04-26' out
 
+# The same chain, from a deadline that has only limits. Both reach its end.
+{
+  printf 'event served\nevent trial\nevent hearing\norder d100000 before hearing\n'
+  echo 'deadline cap = earlier of 1 day after served and 1 day before trial'
+  echo 'deadline d0 = later of cap and 0 days after served'
+  cat chain
+  awk 'BEGIN { for (i = 100000; i > 0; i--) print "order d" i - 1 " before d" i }'
+} > rules
+printf 'served 2027-01-04\nhearing 2410-04-26\n' > no_trial
+code=0
+"$PROGRAM" --calendar calendar --rules rules no_trial > out || code=$?
+test "$code" = 1
+grep -qx 'd100000: unknown, but no earlier than Mon 2410-04-26 and no later than Tue 2410-04-27' out
+test "$(grep '^IMPOSSIBLE' out)" = \
+  'IMPOSSIBLE: d100000 (limit: no earlier than Mon 2410-04-26) has to be before hearing (Mon 2410-04-26)'
+
 # The same chain, closed into a circle.
 { echo 'deadline d0 = 1 day after d100000'; cat chain; } > rules
 code=0
