@@ -160,7 +160,7 @@ pub fn derive(calendar: Calendar, book: Rulebook, case: Case) -> Schedule fails 
   // A broken order is flagged, and a case that's possible isn't.
   claim if succeeds {
     (every order in book.orders {
-      sequence.is_reported_if_broken(order, result.dates, result.limits, result.conflicts)
+      sequence.is_reported_if_broken(order, result.dates, result.conflicts)
     })
       and every days: Map<Text, Int> {
         if sequence.is_possible(days, book.orders, result.dates, result.limits) {
@@ -169,7 +169,7 @@ pub fn derive(calendar: Calendar, book: Rulebook, case: Case) -> Schedule fails 
       }
   }
 
-  // Each conflict is true, and none is missed because a date between its two is unknown.
+  // Each conflict is true, and none is missed because it rests on a limit or an unknown date.
   claim if succeeds {
     (every conflict in result.conflicts {
       conflict.is_true(book.orders, result.dates, result.limits)

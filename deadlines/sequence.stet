@@ -30,8 +30,8 @@ pub fn find_conflicts(
   dates: Map<Text, Date>,
   limits: Map<Text, Limits>,
 ) -> List<Conflict> {
-  // Two dates or limits that break an order are always reported.
-  claim every order in book.orders { is_reported_if_broken(order, dates, limits, result) }
+  // Two dates that break an order are always reported.
+  claim every order in book.orders { is_reported_if_broken(order, dates, result) }
 
   // Nothing is reported if there's any way to fill in the unknown dates, within their limits, that
   // keeps every order.
@@ -42,7 +42,7 @@ pub fn find_conflicts(
   // Each conflict is true in every detail, whatever else is broken.
   claim every conflict in result { conflict.is_true(book.orders, dates, limits) }
 
-  // Orders that are broken by way of unknown dates are reported too.
+  // Orders that are broken by a limit, or by way of unknown dates, are reported too.
   claim every chain: Chain {
     chain.is_reported_if_broken(book.orders, dates, limits, result)
   }
@@ -65,9 +65,7 @@ pub fn find_conflicts(
         and gives_floor(chain, name, floor, book.orders, dates, limits)
     }
 
-    invariant every done in 0..at {
-      is_reported_if_broken(book.orders[done], dates, limits, conflicts)
-    }
+    invariant every done in 0..at { is_reported_if_broken(book.orders[done], dates, conflicts) }
 
     invariant every days: Map<Text, Int> {
       if is_possible(days, book.orders, dates, limits) {
@@ -146,11 +144,9 @@ spec fn keeps(order: Order, first_day: Int, second_day: Int) -> Bool {
 pub spec fn is_reported_if_broken(
   order: Order,
   dates: Map<Text, Date>,
-  limits: Map<Text, Limits>,
   conflicts: [Conflict],
 ) -> Bool {
-  first = first_possible(order.first, dates, limits) else return true
-  second = last_possible(order.second, dates, limits) else return true
+  (some(first), some(second)) = (dates.get(order.first), dates.get(order.second)) else return true
   keeps(order, time.epoch_day(first), time.epoch_day(second))
     or conflicts.any(each => each.first.name == order.first and each.second.name == order.second)
 }
@@ -233,12 +229,14 @@ pub spec fn Chain.is_reported_if_broken(
   end = last_possible(second, dates, limits) else return true
   soonest = time.epoch_day(start) + @least_days()
   if @links(first, second, orders, dates) and time.epoch_day(end) < soonest {
-    any conflict in conflicts { conflict.asks_for(second, @through(), soonest) }
+    any conflict in conflicts { conflict.asks_for(@orders[@orders.size - 1], soonest) }
   } else {
     true
   }
 }
 
-spec fn Conflict.asks_for(self, name: Text, through: Text?, day: Int) -> Bool {
-  @second.name == name and @through == through and time.epoch_day(@first.date) + @least_days >= day
+spec fn Conflict.asks_for(self, last: Order, day: Int) -> Bool {
+  (@through else @first.name) == last.first
+    and @second.name == last.second
+    and time.epoch_day(@first.date) + @least_days >= day
 }

@@ -45,12 +45,11 @@ spec fn is_followed(
 ) -> Bool {
   start = soonest_day(order.first, dates, limits, floors) else return true
   needed = start + if order.allows_same_day { 0 } else { 1 }
-  through: Text? = if dates.has(order.first) { none } else { order.first }
   (dates.has(order.second)
       or (soonest_day(order.second, dates, limits, floors) is some(day) and day >= needed))
     and if last_possible(order.second, dates, limits) is some(end)
         and time.epoch_day(end) < needed {
-          any conflict in conflicts { conflict.asks_for(order.second, through, needed) }
+          any conflict in conflicts { conflict.asks_for(order, needed) }
         }
 }
 
