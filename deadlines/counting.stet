@@ -136,3 +136,41 @@ pub proof fn delivery_never_shortens(
     distance(bare.end, extended.end, direction) >= 0
   }
 }
+
+// A count from a later day never ends sooner. That's why a count from a limit gives a limit.
+pub proof fn counts_keep_order(
+  calendar: Calendar,
+  early: Counting,
+  late: Counting,
+  period: Period,
+  direction: Direction,
+  delivery: Delivery?,
+) {
+  require early.is_right(calendar, early.start, period, direction, delivery)
+  require late.is_right(calendar, late.start, period, direction, delivery)
+
+  claim if early.start <= late.start { early.end <= late.end }
+
+  if early.start <= late.start {
+    prove early.steps.map(step => step.action) == late.steps.map(step => step.action)
+    steps_keep_order(calendar, early, late, early.steps.size - 1)
+  }
+}
+
+proof fn steps_keep_order(calendar: Calendar, early: Counting, late: Counting, at: Int) {
+  require early.adds_up(calendar) and late.adds_up(calendar)
+  require early.start <= late.start and early.direction == late.direction
+  require 0 <= at < early.steps.size and early.steps.size == late.steps.size
+  require every each in 0..=at { early.steps[each].action == late.steps[each].action }
+  decreases at
+
+  claim early.steps[at].move.to <= late.steps[at].move.to
+
+  if at > 0 { steps_keep_order(calendar, early, late, at - 1) }
+  (one, other, direction) = (early.steps[at].move, late.steps[at].move, early.direction)
+  match early.steps[at].action {
+    :period(period) => step.spans_keep_order(calendar, one, other, period, direction)
+    :delivery(delivery) => step.spans_keep_order(calendar, one, other, delivery.extra, direction)
+    :roll => step.rolls_keep_order(calendar, one, other, direction)
+  }
+}

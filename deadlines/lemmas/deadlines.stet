@@ -79,6 +79,32 @@ proof fn all_are_kept(
       )
     }
 
+    prove every term in terms {
+      if later.dates.get(term.source()) is some(final) {
+        limits_of(term.source(), now.limits).allow(time.epoch_day(final))
+      }
+    }
+
+    prove every at, term in terms {
+      if after.sides[at].working.date() is some(final) {
+        before.sides[at].limits().allow(time.epoch_day(final))
+      }
+    } by {
+      (side, limits) = (before.sides[at], limits_of(term.source(), now.limits))
+      (source, working) = (later.dates.get(term.source()), after.sides[at].working)
+      if side.from_earliest is some(carried) {
+        workings_keep_order(
+          term, book, calendar, case, limits.earliest, carried, longer, fuller, source, working,
+        )
+      }
+
+      if side.from_latest is some(carried) {
+        workings_keep_order(
+          term, book, calendar, case, limits.latest, carried, longer, fuller, source, working,
+        )
+      }
+    }
+
     prove before.is_kept_by(after.date)
   }
 }
@@ -115,5 +141,49 @@ proof fn working_is_kept(
     }
 
     prove counted.is_right(longer, start, count.period, count.direction, delivery)
+  }
+}
+
+// A working from a limit, and one from the date that came later, end in the order that they began.
+proof fn workings_keep_order(
+  term: Term,
+  book: Rulebook,
+  calendar: Calendar,
+  case: Case,
+  limit: Date?,
+  before: Working,
+  longer: Calendar,
+  fuller: Case,
+  source: Date?,
+  after: Working,
+) {
+  require longer.extends(calendar) and fuller.extends(case)
+  require before.explains(term, calendar, book, case, limit)
+  require after.explains(term, longer, book, fuller, source)
+
+  claim if before.date() is some(carried) and after.date() is some(final) {
+    limit is some(from)
+      and source is some(start)
+      and (if from <= start { carried <= final })
+      and if from >= start { carried >= final }
+  }
+
+  if before is :counted(one) and after is :counted(other) and term is :count(count) {
+    delivery = if count.delivery_of is some(event) and case.methods.get(event) is some(method) {
+      book.deliveries.get(method)
+    } else {
+      none
+    }
+
+    prove limit == one.start and source == other.start
+    prove one.is_right(calendar, one.start, count.period, count.direction, delivery)
+    prove every each in one.steps { each.is_right(longer, count.direction) } by {
+      step.stays_right(calendar, longer, each.move, count.direction)
+    }
+
+    prove one.is_right(longer, one.start, count.period, count.direction, delivery)
+    prove other.is_right(longer, other.start, count.period, count.direction, delivery)
+    counting.counts_keep_order(longer, one, other, count.period, count.direction, delivery)
+    counting.counts_keep_order(longer, other, one, count.period, count.direction, delivery)
   }
 }

@@ -113,3 +113,83 @@ proof fn same_open_days(
     prove calendar.first <= day <= calendar.last
   }
 }
+
+// A move from a later day never ends sooner, whichever way it goes.
+pub proof fn rolls_keep_order(calendar: Calendar, early: Move, late: Move, direction: Direction) {
+  require is_roll(calendar, early, direction) and is_roll(calendar, late, direction)
+  require early.from <= late.from
+
+  claim early.to <= late.to
+}
+
+pub proof fn spans_keep_order(
+  calendar: Calendar,
+  early: Move,
+  late: Move,
+  period: Period,
+  direction: Direction,
+) {
+  require spans(calendar, early, period, direction) and spans(calendar, late, period, direction)
+  require early.from <= late.from
+
+  claim early.to <= late.to
+
+  if period.unit is :court_days {
+    match direction {
+      :forward => never_overtakes(calendar, early, late, period.amount, direction)
+      :backward => never_overtakes(calendar, late, early, period.amount, direction)
+    }
+  }
+}
+
+// To pass the count that began ahead of it, a count would need all of its open days and one more.
+proof fn never_overtakes(
+  calendar: Calendar,
+  behind: Move,
+  ahead: Move,
+  amount: Int,
+  direction: Direction,
+) {
+  require spans_court_days(calendar, behind, amount, direction)
+  require spans_court_days(calendar, ahead, amount, direction)
+  require distance(behind.from, ahead.from, direction) >= 0
+
+  claim distance(behind.to, ahead.to, direction) >= 0
+
+  open_days_add_up(
+    calendar,
+    behind.from,
+    ahead.from,
+    distance(ahead.from, ahead.to, direction),
+    direction,
+  )
+  open_days_only_grow(
+    calendar,
+    behind.from,
+    0,
+    distance(behind.from, ahead.from, direction),
+    direction,
+  )
+  open_day_is_counted(calendar, behind.from, ahead.to, behind.to, direction)
+}
+
+proof fn open_days_add_up(
+  calendar: Calendar,
+  from: Date,
+  middle: Date,
+  days: Int,
+  direction: Direction,
+) {
+  spec gap = distance(from, middle, direction)
+
+  require distance(from, middle, direction) >= 0 and days >= 0
+  decreases days
+
+  claim open_days(calendar, from, gap + days, direction)
+    == open_days(calendar, from, gap, direction) + open_days(calendar, middle, days, direction)
+
+  if days > 0 {
+    open_days_add_up(calendar, from, middle, days - 1, direction)
+    prove shifted(from, gap + days, direction) == shifted(middle, days, direction)
+  }
+}
