@@ -94,7 +94,7 @@ pub fn Deadline.limits(self) -> Limits {
 pub data Schedule {
   deadlines: List<Deadline>,  // One for each rule, in the rulebook's order.
   dates: Map<Text, Date>,     // Every event and deadline that has a date.
-  limits: Map<Text, Limits>,  // Every deadline that has none.
+  limits: Map<Text, Limits>,  // Every deadline that has no date.
   // Impossible sequences. The dates and limits in them are left as they were counted.
   conflicts: List<Conflict>,
 }
