@@ -5,16 +5,22 @@ None.
 
 ## Rules that must always hold
 1. A deadline never lands on a day when the court is closed.
-2. Nobody's time is shortened. A forward count only rolls later, a backward count only rolls
-   earlier, and days for delivery only lengthen a period.
-3. The counting that I'm shown is the counting that gave the date, and each step of it is right.
-4. A deadline that depends on something unknown stays unknown, and every other one gets its date.
+2. Only a `set to` may shorten anyone's time. A forward count only rolls later, a backward count only
+   rolls earlier, and days for delivery only lengthen a period. An extension is a forward count.
+3. The counting that I'm shown, with its changes, is the counting that gave the date, and each step
+   of it is right.
+4. A deadline that stands vacated is unknown. So is one that depends on something unknown, unless a
+   `set to` has replaced its rule. Every other one gets its date.
 5. Circular rules are refused, and I'm told their names.
 6. If my dates and their limits break an order that the firm requires, I'm told. If they don't, I'm
    not.
-7. What I've been told stays true as I enter the rest of a case. A date doesn't change, and a
-   deadline keeps to every limit that I was shown: its "no later than" and its "no earlier than".
+7. With the same changes, what I've been told stays true as I enter more events and methods. A date
+   doesn't change, and a deadline keeps to every limit that I was shown: its "no later than" and its
+   "no earlier than". A new change is a correction, and may move them.
 8. No limit is looser than the rules for limits in README.md give.
+9. A change moves only its own deadline and those that depend on it.
+10. Adding an extension never makes any date earlier.
+11. A rule or a change that's been replaced has no effect on any date, limit or exit code.
 
 ## Other rules
 - A period rolls once, after its days for delivery, unless its method says `after rolling`.
@@ -26,21 +32,26 @@ None.
 - A count that needs a day outside the calendar gets no date, since that day may be a holiday.
 - A count of months that reaches a month without that day ends on the month's last day, and then
   rolls.
-- A count from another deadline starts at that deadline's final, rolled date.
+- A count from another deadline starts at that deadline's final, rolled date, after all its changes.
+  So an extension of `reply` is counted on top of one of `answer`, even one that was granted later.
 - An event may be on a closed day, or outside the calendar. It's neither moved nor flagged.
 - A count of 0 days or 0 court days still rolls. So a rule can't use a bare event as one side of
   `earlier of` or `later of`: it has to say `0 days after` or `0 days before` it.
 - If a rule adds days for delivery and the case gives no method, the deadline is unknown.
 - A count from a limit that gives no limit isn't shown. The report just says that it's waiting for
-  the deadline that it counts from.
+  the deadline that it counts from, or for an extension, that there's no date to extend.
+- A replaced rule's counting is still shown under its mark, even if it's waiting for something or
+  leaves the calendar.
+- Orders still hold for a vacated deadline, which may be on any day, like an unknown event.
 - A flagged deadline keeps its date, and those that depend on it are still counted.
 - Orders are followed on past a limit that they break, so one wrong date may give several flags.
 - Orders that form a circle are refused by name, even if all of them allow the same day.
 - A line ends at any of Unicode's line breaks, including a bare carriage return and a form feed.
-- An event's name can't begin with `#`, since its line in a case would be a comment.
+- An event's or a deadline's name can't begin with `#`, since its lines in a case would be comments.
+- A change's reason is the rest of its line, with single spaces between its words.
 - Only the first fault in the files is reported, and only one circle.
 - A case is refused if it names an event or a method that the rules don't, enters an event twice,
-  or gives a date for a deadline.
+  or gives a plain date for a deadline. The message for that points to `set to`.
 - A holiday outside the dates that its calendar covers is refused, as its year may be mistyped.
 - A holiday is refused if `to` or `through` follows its date. So is one whose name has another
   YYYY-MM-DD, if any day from one date to the other is open. The rest of a name isn't interpreted.
