@@ -175,6 +175,9 @@ pub fn read_rules(text: Str) -> Draft fails SyntaxError {
     ["event", ..] => fail expected(`"event NAME", where NAME is one word`)
     ["delivery", method, "adds", ..] => draft.deliveries.push(read_delivery(method, words[3..]))
     ["delivery", ..] => fail expected(`"delivery METHOD adds ..."`)
+    ["deadline", name, "=", ..] if begins_comment(name) => fail Mistake {
+      message: "a deadline's name can't begin with #, since its changes would be comments",
+    }
     ["deadline", name, "=", ..] =>
       draft.rules.push(Rule { name, formula: read_formula(words[3..]) })
     ["deadline", ..] => fail expected(`"deadline NAME = ...", where NAME is one word`)

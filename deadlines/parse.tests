@@ -223,6 +223,12 @@ test "an event can't have a name that a case would take for a comment" {
     == "an event's name can't begin with #, since its line in a case would be a comment"
 }
 
+test "a deadline can't have a name that a case would take for a comment" {
+  expect rules_error("deadline #2_brief = 1 day after served")
+    == "a deadline's name can't begin with #, since its changes would be comments"
+  expect rules_error("deadline brief_#2 = 1 day after served") == "accepted"
+}
+
 test "an event that the rules accept can be entered in a case, whatever its name" {
   name = "{Char(u8(each(33..=126)))}{each("", "2", "_#2")}"
   draft = read_rules("event {name}") catch _ {
