@@ -9,17 +9,32 @@ part lemmas/deadlines
 
 import time { Date }
 import ./calendar { Calendar }
+import ./change { Change, Fault }
 import ./counting { Counting, Delivery }
-import ./limit { Limits, limits_of }
-import ./rulebook { Choice, Formula, Rule, Rulebook, Term }
+import ./limit { Limits, Standing, limits_of, standing_of }
+import ./rulebook { Choice, Count, Formula, Rule, Rulebook, Term }
 import ./sequence { Conflict, find_conflicts }
 import ./step
 
 // What's known of a case's events, by name. An event may have a delivery method and no date yet, as
-// when a notice is going to be mailed.
-pub data Case { dates: Map<Text, Date> = Map(), methods: Map<Text, Text> = Map() }
+// when a notice is going to be mailed. A deadline's `changes` may be listed in any order.
+pub data Case {
+  dates: Map<Text, Date> = Map(),
+  methods: Map<Text, Text> = Map(),
+  changes: Map<Text, List<Change>> = Map(),
+}
 
-pub type CaseError = unknown_event(Text) | unknown_method(event: Text, method: Text)
+// In the order that they were granted.
+pub fn Case.changes_to(self, name: Str) -> List<Change> {
+  listed = @changes.get(name) else return []
+  listed.sorted_by(each => each.granted)
+}
+
+pub type CaseError =
+  | unknown_event(Text)
+  | unknown_method(event: Text, method: Text)
+  | unknown_deadline(Text)
+  | invalid_changes(deadline: Text, fault: Fault)
 
 pub CaseError is Shown {
   fn text(self) -> Text {
@@ -27,6 +42,9 @@ pub CaseError is Shown {
       :unknown_event(name) => "{name} isn't one of the rules' events"
       :unknown_method(event, method) =>
         "{event} is by {method}, which isn't one of the rules' delivery methods"
+      :unknown_deadline(name) => "{name} can't be changed, as it isn't one of the rules' deadlines"
+      :invalid_changes(name, :same_day(granted)) =>
+        "{name} has two changes that were granted on {granted}, so their order isn't known"
     }
   }
 }
@@ -64,8 +82,24 @@ pub fn Side.limits(self) -> Limits {
   Limits { earliest: @from_earliest?.date(), latest: @from_latest?.date() }
 }
 
-// There's a side for each of the rule's terms.
-pub data Deadline { rule: Rule, date: Date?, sides: List<Side> }
+fn Side.standing(self) -> Standing {
+  if @working.date() is some(date) { Standing { date } } else { Standing { limits: @limits() } }
+}
+
+// What a change did. An extension is worked out like a term, from the deadline as it then stood.
+pub type Outcome = extended(Side)
+
+pub fn Outcome.standing(self) -> Standing {
+  match self {
+    :extended(side) => side.standing()
+  }
+}
+
+pub data AppliedChange { change: Change, outcome: Outcome }
+
+// There's a side for each of the rule's terms. The `changes` are in the order that they were
+// granted, and `date` is what the last of them left.
+pub data Deadline { rule: Rule, date: Date?, sides: List<Side>, changes: List<AppliedChange> = [] }
   where sides.size == if rule.formula is :single(_) { 1 } else { 2 }
 
 // A deadline that has its date has no limits. `limits_are_kept` proves that it keeps to those that
@@ -73,22 +107,48 @@ pub data Deadline { rule: Rule, date: Date?, sides: List<Side> }
 pub fn Deadline.limits(self) -> Limits {
   claim if @date is not none { result.earliest is none and result.latest is none }
 
-  // A looser limit would be kept too, but would suggest that there's more time than there is.
-  claim if @date is none and @rule.formula is :single(_) { result == @sides[0].limits() }
-  claim if @date is none and @rule.formula is :choice(choice, _, _) {
-    are_chosen(result, choice, @sides[0].limits(), @sides[1].limits())
+  if @date is not none { return Limits {} }
+  last = @changes.last() else return @standing_by_rule().limits
+  last.outcome.standing().limits
+}
+
+// How the deadline stood before its own changes.
+fn Deadline.standing_by_rule(self) -> Standing {
+  claim if result.date is not none { result.limits == Limits { earliest: none, latest: none } }
+  claim if @rule.formula is :single(_) { result.date == @sides[0].working.date() }
+  claim if @rule.formula is :choice(choice, _, _) {
+    is_chosen(result.date, choice, @sides[0].working.date(), @sides[1].working.date())
   }
 
-  if @date is not none { return Limits {} }
-  first = @sides[0].limits()
-  :choice(choice, _, _) = @rule.formula else return first
-  second = @sides[1].limits()
+  // A looser limit would be kept too, but would suggest that there's more time than there is.
+  claim if result.date is none and @rule.formula is :single(_) {
+    result.limits == @sides[0].limits()
+  }
+
+  claim if result.date is none and @rule.formula is :choice(choice, _, _) {
+    are_chosen(result.limits, choice, @sides[0].limits(), @sides[1].limits())
+  }
+
+  :choice(choice, _, _) = @rule.formula else return @sides[0].standing()
+  if choose(choice, @sides[0].working.date(), @sides[1].working.date()) is some(date) {
+    return Standing { date }
+  }
+
+  (first, second) = (@sides[0].limits(), @sides[1].limits())
   earliest = choose(choice, first.earliest, second.earliest)
   latest = choose(choice, first.latest, second.latest)
-  match choice {
-    :earlier => Limits { earliest, latest: latest else first.latest else second.latest }
-    :later => Limits { earliest: earliest else first.earliest else second.earliest, latest }
+  Standing {
+    limits: match choice {
+      :earlier => Limits { earliest, latest: latest else first.latest else second.latest }
+      :later => Limits { earliest: earliest else first.earliest else second.earliest, latest }
+    },
   }
+}
+
+// A count that's only made from a limit doesn't matter here.
+fn Deadline.leaves_calendar(self) -> Bool {
+  @sides.any(side => side.working is :outside_calendar)
+    or @changes.any(each => each.outcome is :extended(side) and side.working is :outside_calendar)
 }
 
 pub data Schedule {
@@ -107,8 +167,7 @@ pub fn Schedule.needs_attention(self) -> Bool {
       any side in deadline.sides { side.working is :outside_calendar }
     })
 
-  not @conflicts.is_empty()
-    or @deadlines.any(deadline => deadline.sides.any(side => side.working is :outside_calendar))
+  not @conflicts.is_empty() or @deadlines.any(deadline => deadline.leaves_calendar())
 }
 
 pub fn derive(calendar: Calendar, book: Rulebook, case: Case) -> Schedule fails CaseError {
@@ -246,6 +305,11 @@ fn Case.check(self, book: Rulebook) fails CaseError {
     if not book.events.has(event) { fail :unknown_event(event) }
     if not book.deliveries.has(method) { fail :unknown_method(event, method) }
   }
+
+  for name, _ in @changes {
+    if not book.positions.has(name) { fail :unknown_deadline(name) }
+    if change.first_fault(@changes_to(name)) is some(fault) { fail :invalid_changes(name, fault) }
+  }
 }
 
 fn apply(
@@ -260,18 +324,47 @@ fn apply(
 
   claim result.rule == rule and result.follows_rule(calendar, book, case, dates, limits)
 
-  match rule.formula {
-    :single(term) => {
-      side = side_for(term, calendar, book, case, dates, limits)
-      Deadline { rule, date: side.working.date(), sides: [side] }
-    }
-    :choice(choice, first, second) => {
-      one = side_for(first, calendar, book, case, dates, limits)
-      other = side_for(second, calendar, book, case, dates, limits)
-      date = choose(choice, one.working.date(), other.working.date())
-      Deadline { rule, date, sides: [one, other] }
-    }
+  sides: List<Side> = match rule.formula {
+    :single(term) => [
+      side_for(term, calendar, book, case, standing_of(term.source(), dates, limits)),
+    ]
+    :choice(_, first, second) => [
+      side_for(first, calendar, book, case, standing_of(first.source(), dates, limits)),
+      side_for(second, calendar, book, case, standing_of(second.source(), dates, limits)),
+    ]
   }
+
+  var deadline = Deadline { rule, date: none, sides }
+  (changes, date) = apply_changes(rule.name, deadline.standing_by_rule(), calendar, book, case)
+  deadline.changes = changes
+  deadline.date = date
+  deadline
+}
+
+// Returns what each of a deadline's changes did, and the date that they leave it with.
+fn apply_changes(
+  name: Str,
+  by_rule: Standing,
+  calendar: Calendar,
+  book: Rulebook,
+  case: Case,
+) -> (List<AppliedChange>, Date?) {
+  proved require case.fits(book)
+
+  var applied = List<AppliedChange>(), standing = by_rule
+  for each in case.changes_to(name) {
+    outcome: Outcome = match each.effect {
+      :extended(period) => {
+        term = Term.count(Count { period, direction: :forward, from: name })
+        :extended(side_for(term, calendar, book, case, standing))
+      }
+    }
+
+    standing = outcome.standing()
+    applied.push(AppliedChange { change: each, outcome })
+  }
+
+  (applied, standing.date)
 }
 
 fn choose(choice: Choice, first: Date?, second: Date?) -> Date? {
@@ -281,23 +374,15 @@ fn choose(choice: Choice, first: Date?, second: Date?) -> Date? {
   }
 }
 
-fn side_for(
-  term: Term,
-  calendar: Calendar,
-  book: Rulebook,
-  case: Case,
-  dates: Map<Text, Date>,
-  limits: Map<Text, Limits>,
-) -> Side {
+fn side_for(term: Term, calendar: Calendar, book: Rulebook, case: Case, source: Standing) -> Side {
   proved require case.fits(book)
 
-  claim result.follows_term(term, calendar, book, case, dates, limits)
+  claim result.follows_term(term, calendar, book, case, source)
 
-  source = limits_of(term.source(), limits)
   Side {
-    working: work_out(term, calendar, book, case, dates.get(term.source())),
-    from_earliest: source.earliest.map(date => work_out(term, calendar, book, case, date)),
-    from_latest: source.latest.map(date => work_out(term, calendar, book, case, date)),
+    working: work_out(term, calendar, book, case, source.date),
+    from_earliest: source.limits.earliest.map(date => work_out(term, calendar, book, case, date)),
+    from_latest: source.limits.latest.map(date => work_out(term, calendar, book, case, date)),
   }
 }
 
@@ -367,14 +452,8 @@ pub spec fn Deadline.follows_rule(
   dates: Map<Text, Date>,
   limits: Map<Text, Limits>,
 ) -> Bool {
-  match @rule.formula {
-    :single(term) => @sides.size == 1
-      and @sides[0].follows_term(term, calendar, book, case, dates, limits)
-      and @date == @sides[0].working.date()
-    :choice(choice, first, second) => @sides.size == 2
-      and @sides[0].follows_term(first, calendar, book, case, dates, limits)
-      and @sides[1].follows_term(second, calendar, book, case, dates, limits)
-      and is_chosen(@date, choice, @sides[0].working.date(), @sides[1].working.date())
+  every at, term in @rule.formula.terms() {
+    @sides[at].follows_term(term, calendar, book, case, standing_of(term.source(), dates, limits))
   }
 }
 
@@ -413,18 +492,16 @@ spec fn Side.follows_term(
   calendar: Calendar,
   book: Rulebook,
   case: Case,
-  dates: Map<Text, Date>,
-  limits: Map<Text, Limits>,
+  source: Standing,
 ) -> Bool {
-  source = limits_of(term.source(), limits)
-  @working.explains(term, calendar, book, case, dates.get(term.source()))
-    and (@from_earliest is none) == (source.earliest is none)
-    and (@from_latest is none) == (source.latest is none)
+  @working.explains(term, calendar, book, case, source.date)
+    and (@from_earliest is none) == (source.limits.earliest is none)
+    and (@from_latest is none) == (source.limits.latest is none)
     and (if @from_earliest is some(working) {
-      working.explains(term, calendar, book, case, source.earliest)
+      working.explains(term, calendar, book, case, source.limits.earliest)
     })
     and if @from_latest is some(working) {
-      working.explains(term, calendar, book, case, source.latest)
+      working.explains(term, calendar, book, case, source.limits.latest)
     }
 }
 

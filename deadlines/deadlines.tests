@@ -86,3 +86,31 @@ test "one known side of a choice is a limit, until the other is known" {
   case = each(case_of([]), case_of([hearing, ("served", "2027-02-01")]))
   expect derive(court(), book(), case).deadlines.all(each => each.limits() == Limits {})
 }
+
+fn extension(amount: Size, granted: Str) -> Change {
+  Change { effect: :extended(Period { amount, unit: :calendar_days }), granted: date(granted) }
+}
+
+test "a caller gives extensions in any order, and reads their counting in the order granted" {
+  (first, second) = (extension(4, "2027-02-03"), extension(1, "2027-02-09"))
+  var case = case_of([("served", "2027-02-01")])
+  case.changes["answer"] = each([first, second], [second, first])
+  schedule = derive(court(), book(), case)
+  answer = schedule.deadlines.first_where(each => each.rule.name == "answer") else panic("a rule")
+  expect answer.changes.map(each => each.change) == [first, second]
+  expect answer.changes.map(each => stops(each.outcome))
+    == ["2027-02-16 2027-02-20 2027-02-22", "2027-02-22 2027-02-23 2027-02-23"]
+  expect answer.date == date("2027-02-23") and schedule.dates["reply"] == date("2027-03-01")
+}
+
+// The date that an extension starts from, and the one that each step reaches.
+fn stops(outcome: Outcome) -> Text {
+  :extended(Side { working: :counted(counting), .. }) = outcome else return "not counted"
+  "{counting.start} " + counting.steps.map(step => "{step.move.to}").join(" ")
+}
+
+test "a case can only change the rules' deadlines" {
+  name = each("hearing", "anser")
+  case = Case { changes: Map.of_pairs([(name, [extension(1, "2027-02-09")])]) }
+  expect derive(court(), book(), case) fails :unknown_deadline(name)
+}

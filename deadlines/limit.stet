@@ -15,6 +15,15 @@ pub fn limits_of(name: Str, limits: Map<Text, Limits>) -> Limits {
   limits.get(name) else Limits {}
 }
 
+// What's known of an event or a deadline: its date, or else any limits.
+pub data Standing { date: Date? = none, limits: Limits = Limits {} }
+
+pub fn standing_of(name: Str, dates: Map<Text, Date>, limits: Map<Text, Limits>) -> Standing {
+  claim result.date == dates.get(name) and result.limits == limits_of(name, limits)
+
+  Standing { date: dates.get(name), limits: limits_of(name, limits) }
+}
+
 pub spec fn Limits.allow(self, day: Int) -> Bool {
   (if @earliest is some(date) { day >= time.epoch_day(date) })
     and if @latest is some(date) { day <= time.epoch_day(date) }

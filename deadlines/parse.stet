@@ -8,6 +8,7 @@ must terminate
 import time { Date }
 import unicode
 import ./calendar { Calendar, Weekday }
+import ./change { Change, Effect }
 import ./counting { Delivery }
 import ./rulebook { Choice, Count, Draft, Formula, Order, Rule, Term }
 import ./deadlines { Case }
@@ -145,6 +146,11 @@ fn read_weekdays(words: [Str]) -> List<Weekday> fails Mistake {
 pub fn read_case(text: Str) -> Case fails SyntaxError {
   var case = Case {}
   each_statement(text, words => {
+    if words is [name, "extended", ..] {
+      case.changes.get_or_insert(name, []).push(read_change(words[1..]))
+      return
+    }
+
     event = words[0]
     if case.dates.has(event) or case.methods.has(event) {
       fail Mistake { message: "{event} is entered twice" }
@@ -162,6 +168,31 @@ pub fn read_case(text: Str) -> Case fails SyntaxError {
   })
 
   case
+}
+
+fn read_change(words: [Str]) -> Change fails Mistake {
+  (effect, used) = read_effect(words)
+  rest = words[used..]
+  match rest {
+    ["on", day] => Change { effect, granted: read_date(day) }
+    ["on", day, "because", _, ..] => Change {
+      effect,
+      granted: read_date(day),
+      reason: rest[3..].join(" "),
+    }
+    else => fail expected(`"on DATE" or "on DATE because REASON", for when the change was granted`)
+  }
+}
+
+// Reads the effect that the words begin with, and says how many words it took.
+fn read_effect(words: [Str]) -> (Effect, Size) fails Mistake {
+  match words {
+    ["extended", ..] => {
+      (period, used) = read_period(words[1..])
+      (:extended(period), used + 1)
+    }
+    else => fail expected(`"extended PERIOD"`)
+  }
 }
 
 // This only reads the lines. `Rulebook.new` checks that they fit together.

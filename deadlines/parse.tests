@@ -159,6 +159,48 @@ test "an event has a date, a method or both" {
   }
 }
 
+test "a change has the day that it was granted, and may have a reason" {
+  expect read_case("""
+    answer extended 1 month on 2027-02-14 because  stipulation on #12, because
+    answer extended 3 court days on 1999-01-01
+    """).changes["answer"]
+    == [
+      Change {
+        effect: :extended(Period { amount: 1, unit: :months }),
+        granted: date("2027-02-14"),
+        reason: "stipulation on #12, because",
+      },
+      Change {
+        effect: :extended(Period { amount: 3, unit: :court_days }),
+        granted: date("1999-01-01"),
+      },
+    ]
+}
+
+test "a change that's cut short is refused, unless just its whole reason is lost" {
+  effect = each("extended 14 days", "extended 3 court days")
+  words = "answer {effect} on 2027-02-10 because agreed".words().list()
+  for kept in 1..=words.size {
+    verdict = case_error(words[..kept].join(" "))
+    if kept == words.size or kept == words.size - 2 {
+      expect verdict == "accepted"
+    } else {
+      expect verdict.starts_with("line 1: expected ")
+    }
+  }
+}
+
+test "a change is refused if any of it is misspelled" {
+  rest = each(
+    "extended -3 days on 2027-02-10",
+    "extended 2 weeks on 2027-02-10",
+    "extended 3 days plus delivery on 2027-02-10",
+    "extended 3 days on 2027-02-30",
+    "extended 3 days on 2027-02-10 stipulation",
+  )
+  expect case_error("answer {rest}").starts_with("line 1: ")
+}
+
 fn case_error(text: Str) -> Text {
   _ = read_case(text) catch e { return "{e}" }
   "accepted"

@@ -7,8 +7,9 @@ must terminate
 
 import time { Date }
 import ./calendar { Calendar, ClosedDay, weekday_of }
+import ./change { Change }
 import ./counting { Step }
-import ./deadlines { Deadline, Schedule, Side, Working }
+import ./deadlines { Deadline, Outcome, Schedule, Side, Working }
 import ./rulebook { Term }
 import ./sequence { Conflict, Dated }
 import ./step { Direction, Period }
@@ -54,7 +55,16 @@ fn deadline_lines(deadline: Deadline, calendar: Calendar) -> List<Text> {
     }
 
     written.push("  {lead}{term_text(term)}")
-    for line in side_lines(deadline.sides[at], term, calendar) { written.push("    {line}") }
+    for line in side_lines(deadline.sides[at], term.source(), calendar) {
+      written.push("    {line}")
+    }
+  }
+
+  for each in deadline.changes {
+    written.push("  {change_text(each.change)}")
+    for line in outcome_lines(each.outcome, deadline.rule.name, calendar) {
+      written.push("    {line}")
+    }
   }
 
   written
@@ -79,17 +89,37 @@ fn term_text(term: Term) -> Text {
   "{period_text(count.period)} {relation} {count.from}{delivery}"
 }
 
-fn side_lines(side: Side, term: Term, calendar: Calendar) -> List<Text> {
+fn change_text(change: Change) -> Text {
+  effect = match change.effect {
+    :extended(period) => "extended {period_text(period)}"
+  }
+
+  reason = if change.reason is some(given) { " because {given}" } else { "" }
+  "{effect}, granted {day_text(change.granted)}{reason}"
+}
+
+// An extension starts from a date or a limit that no longer holds, so each is put in the past.
+fn outcome_lines(outcome: Outcome, name: Str, calendar: Calendar) -> List<Text> {
+  match outcome {
+    :extended(side) if side.working is :needs_date(_) => ["no date to extend"]
+      + limit_lines(side.from_earliest, name, "was no earlier than")
+      + limit_lines(side.from_latest, name, "was no later than")
+    :extended(side) => side_lines(side, "{name}, as it then stood", calendar)
+  }
+}
+
+// `source` names the date that the side starts from.
+fn side_lines(side: Side, source: Str, calendar: Calendar) -> List<Text> {
   match side.working {
     :counted(counting) => {
-      var written: List<Text> = ["{day_text(counting.start)}  {term.source()}"]
+      var written: List<Text> = ["{day_text(counting.start)}  {source}"]
       for step in counting.steps { written.append(step_lines(step, counting.direction)) }
       written
     }
-    :copied(date) => ["{day_text(date)}  {term.source()}"]
+    :copied(date) => ["{day_text(date)}  {source}"]
     :needs_date(name) => ["waiting for the date of {name}"]
-      + limit_lines(side.from_earliest, name, "no earlier than")
-      + limit_lines(side.from_latest, name, "no later than")
+      + limit_lines(side.from_earliest, name, "is no earlier than")
+      + limit_lines(side.from_latest, name, "is no later than")
     :needs_delivery(event) => ["waiting for the delivery method of {event}"]
     :outside_calendar => [
       "OUTSIDE THE CALENDAR, which only covers {calendar.first} to {calendar.last}",
@@ -98,14 +128,14 @@ fn side_lines(side: Side, term: Term, calendar: Calendar) -> List<Text> {
 }
 
 // The limit is said to be its source's, since the deadline that's being shown may not keep to it.
-fn limit_lines(working: Working?, source: Str, kind: Str) -> List<Text> {
+fn limit_lines(working: Working?, source: Str, relation: Str) -> List<Text> {
   match working {
     some(:counted(counting)) => {
       steps = counting.steps.flat_map(step => step_lines(step, counting.direction))
-      ["counted from a limit: {source} is {kind} {day_text(counting.start)}"]
+      ["counted from a limit: {source} {relation} {day_text(counting.start)}"]
         + steps.map(line => "  {line}")
     }
-    some(:copied(date)) => ["limit: {source} is {kind} {day_text(date)}"]
+    some(:copied(date)) => ["limit: {source} {relation} {day_text(date)}"]
     some(:needs_date(_) | :needs_delivery(_) | :outside_calendar) | none => []
   }
 }

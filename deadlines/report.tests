@@ -131,3 +131,56 @@ test "an impossible sequence names both dates" {
   expect report("order served before notice\norder notice before trial", case)
     == "{first} at least 2 days before trial (Mon 2027-02-01), since notice comes between them"
 }
+
+test "each extension is counted under the rule, from the date that the one before it left" {
+  expect report(
+    "deadline brief = 10 days before trial",
+    """
+      trial 2027-02-19
+      brief extended 1 court day on 2027-02-07
+      brief extended 4 days on 2027-02-03 because stipulation, Dkt. 12
+      """,
+  ) == """
+    brief: Wed 2027-02-17
+      10 calendar days before trial
+        Fri 2027-02-19  trial
+        Tue 2027-02-09  10 calendar days earlier
+      extended 4 calendar days, granted Wed 2027-02-03 because stipulation, Dkt. 12
+        Tue 2027-02-09  brief, as it then stood
+        Sat 2027-02-13  4 calendar days later
+          skip Sat 2027-02-13: closed on Saturdays
+          skip Sun 2027-02-14: closed on Sundays
+          skip Mon 2027-02-15: Presidents' Day
+        Tue 2027-02-16  rolled later to an open day
+      extended 1 court day, granted Sun 2027-02-07
+        Tue 2027-02-16  brief, as it then stood
+        Wed 2027-02-17  1 court day later
+    """
+}
+
+test "each limit of an unknown deadline is extended, until it leaves the calendar" {
+  rules = """
+    deadline a = earlier of 1 month after served and 1 day before trial
+    deadline b = later of a and 0 days after served
+    """
+  case = "served 2027-02-01\nb extended 1 day on 2027-01-04\nb extended 10 months on 2027-01-05"
+  expect report(rules, case).cut_text("\n\n").1 == """
+    b: unknown, but no earlier than Thu 2027-12-02
+      the later of a
+        waiting for the date of a
+        limit: a is no later than Mon 2027-03-01
+      and 0 calendar days after served
+        Mon 2027-02-01  served
+        Mon 2027-02-01  0 calendar days later
+      extended 1 calendar day, granted Mon 2027-01-04
+        no date to extend
+        counted from a limit: b was no earlier than Mon 2027-02-01
+          Tue 2027-02-02  1 calendar day later
+        counted from a limit: b was no later than Mon 2027-03-01
+          Tue 2027-03-02  1 calendar day later
+      extended 10 months, granted Tue 2027-01-05
+        no date to extend
+        counted from a limit: b was no earlier than Tue 2027-02-02
+          Thu 2027-12-02  10 months later
+    """
+}
