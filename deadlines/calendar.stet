@@ -34,6 +34,8 @@ pub data Calendar {
 // A day when the court is closed. If it isn't a holiday, the court closes on that day every week.
 pub data ClosedDay { date: Date, holiday: Text? }
 
+pub fn ClosedDay.reason(self) -> Text { @holiday else "closed on {weekday_of(@date).title}s" }
+
 pub type Status = open | closed(ClosedDay) | not_covered
 
 pub fn Calendar.covers(self, date: Date) -> Bool { @first <= date <= @last }

@@ -3,22 +3,40 @@
 pub module
 
 import time { Date }
+import ./calendar { Calendar, ClosedDay }
 import ./step { Period }
 
-pub type Effect = extended(Period)
+pub type Effect = extended(Period) | set_to(Date) | vacated
 
 // `granted` only puts a deadline's changes in order, so it may be any day.
 pub data Change { effect: Effect, granted: Date, reason: Text? = none }
 
 // Why a deadline's changes can't be applied.
-pub type Fault = same_day(granted: Date)
+pub type Fault =
+  | same_day(granted: Date)
+  | extends_vacated(granted: Date)
+  | set_to_closed_day(ClosedDay)
+  | set_outside_calendar(Date)
 
-// `changes` are one deadline's, in the order that they were granted.
-pub fn first_fault(changes: [Change]) -> Fault? {
+// Here and below, `changes` are one deadline's, in the order that they were granted.
+pub fn first_fault(changes: [Change], calendar: Calendar) -> Fault? {
   for at in 1..changes.size {
-    granted = changes[at].granted
-    if changes[at - 1].granted == granted { return :same_day(granted) }
+    (before, after) = (changes[at - 1], changes[at])
+    if before.granted == after.granted { return :same_day(after.granted) }
+    if before.effect is :vacated and after.effect is :extended(_) {
+      return :extends_vacated(after.granted)
+    }
   }
 
-  none
+  :set_to(date) = changes[try last_replacement(changes)].effect else return none
+  match calendar.status(date) {
+    :open => none
+    :closed(day) => :set_to_closed_day(day)
+    :not_covered => :set_outside_calendar(date)
+  }
+}
+
+// Where the last `set_to` or `vacated` is. It replaces the rule, and all the changes before it.
+pub fn last_replacement(changes: [Change]) -> Int? {
+  changes.find_last_where(each => each.effect is not :extended(_))
 }

@@ -33,6 +33,7 @@ pub fn Case.changes_to(self, name: Str) -> List<Change> {
 pub type CaseError =
   | unknown_event(Text)
   | unknown_method(event: Text, method: Text)
+  | date_for_deadline(Text)
   | unknown_deadline(Text)
   | invalid_changes(deadline: Text, fault: Fault)
 
@@ -42,9 +43,17 @@ pub CaseError is Shown {
       :unknown_event(name) => "{name} isn't one of the rules' events"
       :unknown_method(event, method) =>
         "{event} is by {method}, which isn't one of the rules' delivery methods"
+      :date_for_deadline(name) =>
+        "{name} is a deadline, so to give it a date, write \"{name} set to DATE on DATE\""
       :unknown_deadline(name) => "{name} can't be changed, as it isn't one of the rules' deadlines"
       :invalid_changes(name, :same_day(granted)) =>
         "{name} has two changes that were granted on {granted}, so their order isn't known"
+      :invalid_changes(name, :extends_vacated(granted)) =>
+        "{name} is extended on {granted}, but it was vacated, and has no date until it's set to one"
+      :invalid_changes(name, :set_to_closed_day(day)) =>
+        "{name} is set to {day.date}, when the court is closed ({day.reason()})"
+      :invalid_changes(name, :set_outside_calendar(date)) =>
+        "{name} is set to {date}, which is outside the calendar"
     }
   }
 }
@@ -87,11 +96,14 @@ fn Side.standing(self) -> Standing {
 }
 
 // What a change did. An extension is worked out like a term, from the deadline as it then stood.
-pub type Outcome = extended(Side)
+// A change that's been replaced isn't counted.
+pub type Outcome = extended(Side) | set_to(Date) | vacated | replaced
 
 pub fn Outcome.standing(self) -> Standing {
   match self {
     :extended(side) => side.standing()
+    :set_to(date) => Standing { date }
+    :vacated | :replaced => Standing {}
   }
 }
 
@@ -145,9 +157,16 @@ fn Deadline.standing_by_rule(self) -> Standing {
   }
 }
 
-// A count that's only made from a limit doesn't matter here.
+// The rule's `sides` are still worked out then, but only to be shown.
+pub fn Deadline.is_rule_replaced(self) -> Bool {
+  @changes.any(each => each.outcome is :set_to(_) | :vacated)
+}
+
+pub fn Deadline.is_vacated(self) -> Bool { @changes.last()?.outcome is some(:vacated) }
+
+// A count that's been replaced, or is only made from a limit, doesn't matter here.
 fn Deadline.leaves_calendar(self) -> Bool {
-  @sides.any(side => side.working is :outside_calendar)
+  (not @is_rule_replaced() and @sides.any(side => side.working is :outside_calendar))
     or @changes.any(each => each.outcome is :extended(side) and side.working is :outside_calendar)
 }
 
@@ -238,7 +257,7 @@ pub fn derive(calendar: Calendar, book: Rulebook, case: Case) -> Schedule fails 
       }
   }
 
-  case.check(book)
+  case.check(calendar, book)
   var dates = case.dates, limits = Map<Text, Limits>(), deadlines = List<Deadline>()
   for at, rule in book.rules {
     invariant deadlines.size == at
@@ -294,11 +313,13 @@ pub fn derive(calendar: Calendar, book: Rulebook, case: Case) -> Schedule fails 
 }
 
 // A misspelled event would otherwise just leave its deadlines unknown.
-fn Case.check(self, book: Rulebook) fails CaseError {
+fn Case.check(self, calendar: Calendar, book: Rulebook) fails CaseError {
   claim succeeds == @fits(book)
 
-  for event, _ in @dates {
-    if not book.events.has(event) { fail :unknown_event(event) }
+  for name, _ in @dates {
+    if book.events.has(name) { continue }
+    if book.positions.has(name) { fail :date_for_deadline(name) }
+    fail :unknown_event(name)
   }
 
   for event, method in @methods {
@@ -308,7 +329,9 @@ fn Case.check(self, book: Rulebook) fails CaseError {
 
   for name, _ in @changes {
     if not book.positions.has(name) { fail :unknown_deadline(name) }
-    if change.first_fault(@changes_to(name)) is some(fault) { fail :invalid_changes(name, fault) }
+    if change.first_fault(@changes_to(name), calendar) is some(fault) {
+      fail :invalid_changes(name, fault)
+    }
   }
 }
 
@@ -351,9 +374,14 @@ fn apply_changes(
 ) -> (List<AppliedChange>, Date?) {
   proved require case.fits(book)
 
+  changes = case.changes_to(name)
+  first_in_force = change.last_replacement(changes) else 0
   var applied = List<AppliedChange>(), standing = by_rule
-  for each in case.changes_to(name) {
+  for at, each in changes {
     outcome: Outcome = match each.effect {
+      _ if at < first_in_force => :replaced
+      :set_to(date) => :set_to(date)
+      :vacated => :vacated
       :extended(period) => {
         term = Term.count(Count { period, direction: :forward, from: name })
         :extended(side_for(term, calendar, book, case, standing))

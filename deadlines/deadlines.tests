@@ -73,7 +73,9 @@ test "next year's holidays aren't guessed" {
 
 test "a case can only name the rules' events and methods" {
   expect derive(court(), book(), case_of([("servd", "2027-02-01")])) fails :unknown_event("servd")
-  expect derive(court(), book(), case_of([("answer", "2027-02-01")])) fails :unknown_event("answer")
+  expect derive(court(), book(), case_of([("answer", "2027-02-01")])) fails :date_for_deadline(
+    "answer"
+  )
   expect derive(court(), book(), case_of([], method: "fax")) fails :unknown_method("served", "fax")
 }
 
@@ -113,4 +115,15 @@ test "a case can only change the rules' deadlines" {
   name = each("hearing", "anser")
   case = Case { changes: Map.of_pairs([(name, [extension(1, "2027-02-09")])]) }
   expect derive(court(), book(), case) fails :unknown_deadline(name)
+}
+
+test "a caller can tell what's replaced, and what stands vacated" {
+  set = Change { effect: :set_to(date("2027-03-01")), granted: date("2027-02-05") }
+  var case = case_of([("served", "2027-02-01")])
+  case.changes["answer"] = [set, extension(4, "2027-02-03")]
+  case.changes["reply"] = [Change { ..set, effect: :vacated }]
+  changed = derive(court(), book(), case).deadlines.filter(each => each.is_rule_replaced())
+  expect changed.map(each => (each.rule.name, each.is_vacated()))
+    == [("answer", false), ("reply", true)]
+  expect changed[0].changes.map(each => each.outcome) == [:replaced, :set_to(date("2027-03-01"))]
 }

@@ -146,7 +146,7 @@ fn read_weekdays(words: [Str]) -> List<Weekday> fails Mistake {
 pub fn read_case(text: Str) -> Case fails SyntaxError {
   var case = Case {}
   each_statement(text, words => {
-    if words is [name, "extended", ..] {
+    if words is [name, "extended" | "set" | "vacated", ..] {
       case.changes.get_or_insert(name, []).push(read_change(words[1..]))
       return
     }
@@ -191,7 +191,9 @@ fn read_effect(words: [Str]) -> (Effect, Size) fails Mistake {
       (period, used) = read_period(words[1..])
       (:extended(period), used + 1)
     }
-    else => fail expected(`"extended PERIOD"`)
+    ["set", "to", day, ..] => (:set_to(read_date(day)), 3)
+    ["vacated", ..] => (:vacated, 1)
+    else => fail expected(`"extended PERIOD", "set to DATE" or "vacated"`)
   }
 }
 

@@ -178,7 +178,7 @@ test "a change has the day that it was granted, and may have a reason" {
 }
 
 test "a change that's cut short is refused, unless just its whole reason is lost" {
-  effect = each("extended 14 days", "extended 3 court days")
+  effect = each("extended 14 days", "extended 3 court days", "set to 2027-04-02", "vacated")
   words = "answer {effect} on 2027-02-10 because agreed".words().list()
   for kept in 1..=words.size {
     verdict = case_error(words[..kept].join(" "))
@@ -197,6 +197,10 @@ test "a change is refused if any of it is misspelled" {
     "extended 3 days plus delivery on 2027-02-10",
     "extended 3 days on 2027-02-30",
     "extended 3 days on 2027-02-10 stipulation",
+    "set 2027-04-02 on 2027-02-10",
+    "set to 2027-04-31 on 2027-02-10",
+    "set to on 2027-02-10",
+    "vacated 2027-02-10",
   )
   expect case_error("answer {rest}").starts_with("line 1: ")
 }

@@ -48,20 +48,21 @@ fn dated_text(dated: Dated, kind: Str) -> Text {
 
 fn deadline_lines(deadline: Deadline, calendar: Calendar) -> List<Text> {
   var written: List<Text> = ["{deadline.rule.name}: {verdict(deadline)}"]
+  rule_mark = mark_if_replaced(deadline.is_rule_replaced())
   for at, term in deadline.rule.formula.terms() {
     lead = match deadline.rule.formula {
       :single(_) => ""
       :choice(choice, _, _) => if at == 0 { "the {choice.name} of " } else { "and " }
     }
 
-    written.push("  {lead}{term_text(term)}")
+    written.push("  {rule_mark}{lead}{term_text(term)}")
     for line in side_lines(deadline.sides[at], term.source(), calendar) {
       written.push("    {line}")
     }
   }
 
   for each in deadline.changes {
-    written.push("  {change_text(each.change)}")
+    written.push("  {mark_if_replaced(each.outcome is :replaced)}{change_text(each.change)}")
     for line in outcome_lines(each.outcome, deadline.rule.name, calendar) {
       written.push("    {line}")
     }
@@ -70,8 +71,13 @@ fn deadline_lines(deadline: Deadline, calendar: Calendar) -> List<Text> {
   written
 }
 
+fn mark_if_replaced(is_replaced: Bool) -> Text {
+  if is_replaced { "replaced: " } else { "" }
+}
+
 fn verdict(deadline: Deadline) -> Text {
   if deadline.date is some(date) { return day_text(date) }
+  if deadline.is_vacated() { return "vacated" }
   limits = deadline.limits()
   match (limits.earliest, limits.latest) {
     (some(earliest), some(latest)) =>
@@ -92,6 +98,8 @@ fn term_text(term: Term) -> Text {
 fn change_text(change: Change) -> Text {
   effect = match change.effect {
     :extended(period) => "extended {period_text(period)}"
+    :set_to(date) => "set to {day_text(date)}"
+    :vacated => "vacated"
   }
 
   reason = if change.reason is some(given) { " because {given}" } else { "" }
@@ -105,6 +113,7 @@ fn outcome_lines(outcome: Outcome, name: Str, calendar: Calendar) -> List<Text> 
       + limit_lines(side.from_earliest, name, "was no earlier than")
       + limit_lines(side.from_latest, name, "was no later than")
     :extended(side) => side_lines(side, "{name}, as it then stood", calendar)
+    :set_to(_) | :vacated | :replaced => []
   }
 }
 
@@ -159,9 +168,7 @@ fn short_month_note(step: Step, period: Period) -> Text {
   ", on the month's last day as it has no day {step.move.from.day}"
 }
 
-fn skipped_line(day: ClosedDay) -> Text {
-  "  skip {day_text(day.date)}: {day.holiday else "closed on {weekday_of(day.date).title}s"}"
-}
+fn skipped_line(day: ClosedDay) -> Text { "  skip {day_text(day.date)}: {day.reason()}" }
 
 fn period_text(period: Period) -> Text {
   match period.unit {

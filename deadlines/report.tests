@@ -184,3 +184,45 @@ test "each limit of an unknown deadline is extended, until it leaves the calenda
           Thu 2027-12-02  10 months later
     """
 }
+
+test "what's replaced is marked, and a replaced change isn't counted" {
+  expect report(
+    "deadline brief = later of 1 day after served and 1 day before trial",
+    """
+      served 2027-12-31
+      brief extended 1 day on 2027-02-04
+      brief set to 2027-03-01 on 2027-02-03 because order, Dkt. 20
+      brief vacated on 2027-02-02
+      brief extended 4 days on 2027-02-01 because stipulation
+      """,
+  ) == """
+    brief: Tue 2027-03-02
+      replaced: the later of 1 calendar day after served
+        OUTSIDE THE CALENDAR, which only covers 2027-01-01 to 2027-12-31
+      replaced: and 1 calendar day before trial
+        waiting for the date of trial
+      replaced: extended 4 calendar days, granted Mon 2027-02-01 because stipulation
+      replaced: vacated, granted Tue 2027-02-02
+      set to Mon 2027-03-01, granted Wed 2027-02-03 because order, Dkt. 20
+      extended 1 calendar day, granted Thu 2027-02-04
+        Mon 2027-03-01  brief, as it then stood
+        Tue 2027-03-02  1 calendar day later
+    """
+}
+
+test "deadlines are listed by their new dates, and one that's vacated is among the unknown" {
+  rules = """
+    deadline a = 1 day after trial
+    deadline b = 2 days after served
+    deadline c = 3 days after served
+    """
+  case = "served 2027-02-01\na vacated on 2027-02-01\nc set to 2027-02-02 on 2027-02-01"
+  sections = report(rules, case).split_text("\n\n").map(section => Text(section))
+  expect sections.map(section => Text(section[..1])) == ["c", "b", "a"]
+  expect sections[2] == """
+    a: vacated
+      replaced: 1 calendar day after trial
+        waiting for the date of trial
+      vacated, granted Mon 2027-02-01
+    """
+}
