@@ -176,6 +176,9 @@ pub data Schedule {
   limits: Map<Text, Limits>,  // Every deadline that has no date.
   // Impossible sequences. The dates and limits in them are left as they were counted.
   conflicts: List<Conflict>,
+  // The date that a deadline would have in the same case without changes, if it now has another or
+  // none.
+  by_rules_alone: Map<Text, Date> = Map(),
 }
 
 // Waiting for an event is normal. An impossible sequence, or a calendar that's too short, is
@@ -258,6 +261,26 @@ pub fn derive(calendar: Calendar, book: Rulebook, case: Case) -> Schedule fails 
   }
 
   case.check(calendar, book)
+  var by_rules_alone = Map<Text, Date>()
+  if not case.changes.is_empty() {
+    by_rules_alone = apply_rules(calendar, book, case.without_changes()).dates
+  }
+
+  var schedule = apply_rules(calendar, book, case)
+  by_rules_alone.retain((name, date) => schedule.dates.get(name) != date)
+  schedule.by_rules_alone = by_rules_alone
+  schedule.conflicts = find_conflicts(book, schedule.dates, schedule.limits)
+  schedule
+}
+
+fn Case.without_changes(self) -> Case { Case { dates: @dates, methods: @methods } }
+
+// Works out just the schedule's deadlines, dates and limits.
+fn apply_rules(calendar: Calendar, book: Rulebook, case: Case) -> Schedule {
+  proved require case.fits(book)
+
+  claim result.is_derived(calendar, book, case)
+
   var dates = case.dates, limits = Map<Text, Limits>(), deadlines = List<Deadline>()
   for at, rule in book.rules {
     invariant deadlines.size == at
@@ -309,7 +332,7 @@ pub fn derive(calendar: Calendar, book: Rulebook, case: Case) -> Schedule fails 
     deadlines.push(deadline)
   }
 
-  Schedule { deadlines, dates, limits, conflicts: find_conflicts(book, dates, limits) }
+  Schedule { deadlines, dates, limits, conflicts: [] }
 }
 
 // A misspelled event would otherwise just leave its deadlines unknown.

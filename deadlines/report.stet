@@ -22,7 +22,8 @@ pub fn lines(schedule: Schedule, calendar: Calendar) -> List<Text> {
   for deadline in schedule.deadlines.sorted_by(
     each => (each.date is none, each.date?.day_number() else 0)
   ) {
-    sections.push(deadline_lines(deadline, calendar))
+    by_rules_alone = schedule.by_rules_alone.get(deadline.rule.name)
+    sections.push(deadline_lines(deadline, by_rules_alone, calendar))
   }
 
   sections.join([""])
@@ -46,8 +47,9 @@ fn dated_text(dated: Dated, kind: Str) -> Text {
   "{dated.name} ({mark}{day_text(dated.date)})"
 }
 
-fn deadline_lines(deadline: Deadline, calendar: Calendar) -> List<Text> {
+fn deadline_lines(deadline: Deadline, by_rules_alone: Date?, calendar: Calendar) -> List<Text> {
   var written: List<Text> = ["{deadline.rule.name}: {verdict(deadline)}"]
+  if by_rules_alone is some(date) { written[0].add(" (by the rules alone: {day_text(date)})") }
   rule_mark = mark_if_replaced(deadline.is_rule_replaced())
   for at, term in deadline.rule.formula.terms() {
     lead = match deadline.rule.formula {

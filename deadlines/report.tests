@@ -141,7 +141,7 @@ test "each extension is counted under the rule, from the date that the one befor
       brief extended 4 days on 2027-02-03 because stipulation, Dkt. 12
       """,
   ) == """
-    brief: Wed 2027-02-17
+    brief: Wed 2027-02-17 (by the rules alone: Tue 2027-02-09)
       10 calendar days before trial
         Fri 2027-02-19  trial
         Tue 2027-02-09  10 calendar days earlier
@@ -225,4 +225,30 @@ test "deadlines are listed by their new dates, and one that's vacated is among t
         waiting for the date of trial
       vacated, granted Mon 2027-02-01
     """
+}
+
+test "a heading gives the date by the rules alone, just where changes have moved or removed it" {
+  rules = """
+    deadline a = 1 day after served
+    deadline b = 1 day after a
+    deadline c = earlier of b and 0 days after served
+    deadline d = 7 days after served
+    deadline e = earlier of b and d
+    deadline f = 9 days after served
+    """
+  case = """
+    served 2027-02-01
+    a extended 1 day on 2027-02-01
+    b extended 1 day on 2027-02-01
+    d vacated on 2027-02-01
+    f set to 2027-02-10 on 2027-02-01
+    """
+  expect report(rules, case).split_text("\n\n").map(section => Text(section.cut('\n').0)) == [
+    "c: Mon 2027-02-01",
+    "a: Wed 2027-02-03 (by the rules alone: Tue 2027-02-02)",
+    "b: Fri 2027-02-05 (by the rules alone: Wed 2027-02-03)",
+    "f: Wed 2027-02-10",
+    "d: vacated (by the rules alone: Mon 2027-02-08)",
+    "e: unknown, but no later than Fri 2027-02-05 (by the rules alone: Wed 2027-02-03)",
+  ]
 }
