@@ -59,6 +59,11 @@ type Shapes = List<Shape> where it.size <= 5
 data Link { first: Small, second: Small, allows_same_day: Bool }
 type Links = List<Link> where it.size <= 5
 
+// A change to one of the rules. It's granted on one of a few days, so that some are the same.
+type Act = extend(Small, Kind) | set(Day) | vacate
+data Edit { target: Small, granted: Small, act: Act }
+type Edits = List<Edit> where it.size <= 6
+
 // With no `weekend`, the calendar has no "closed" line.
 data World {
   season: Season,
@@ -68,6 +73,7 @@ data World {
   method: Method?,
   shapes: Shapes,
   links: Links = [],
+  edits: Edits = [],
 }
 
 fn Leg.size(self) -> Int {
@@ -162,7 +168,14 @@ data Known { days: List<Int?>, earliest: List<Int?>, latest: List<Int?> }
 
 // A date or its limits, and the report's lines on the days that were skipped, on why there's no
 // date, and on the limits that were counted from.
-data Outcome { day: Int?, earliest: Int?, latest: Int?, notes: List<Text> }
+data Outcome {
+  day: Int?,
+  earliest: Int?,
+  latest: Int?,
+  notes: List<Text>,
+  is_outside: Bool = false,
+  is_vacated: Bool = false,
+}
 
 fn World.leg_outcome(self, leg: Leg, known: Known) -> Outcome {
   var skipped = List<Int>()
@@ -178,14 +191,15 @@ fn World.leg_outcome(self, leg: Leg, known: Known) -> Outcome {
     return Outcome { day: none, earliest, latest, notes }
   }
 
-  reason: Text = if leg.adds_delivery and @method is none {
-    "waiting for the delivery method of n0"
-  } else {
+  is_outside = not leg.adds_delivery or @method is not none
+  reason: Text = if is_outside {
     "OUTSIDE THE CALENDAR, which only covers {@season.written(first_day)} to "
       + @season.written(last_day)
+  } else {
+    "waiting for the delivery method of n0"
   }
 
-  Outcome { day: none, earliest: none, latest: none, notes: [reason] }
+  Outcome { day: none, earliest: none, latest: none, notes: [reason], is_outside }
 }
 
 fn World.leg_limit(self, leg: Leg, limits: [Int?], kind: Str, edit notes: List<Text>) -> Int? {
@@ -211,8 +225,7 @@ fn World.skip_note(self, day: Int) -> Text {
 
 fn Season.shown(self, day: Int) -> Text { "{weekdays[@weekday(day)][..3]} {@written(day)}" }
 
-// Its first note is the heading of its part of the report.
-fn World.shape_outcome(self, shape: Shape, known: Known) -> Outcome {
+fn World.shape_outcome(self, shape: Shape, known: Known, is_replaced: Bool) -> Outcome {
   legs: List<Leg> = match shape {
     :one(leg) => [leg]
     :earlier(a, b) | :later(a, b) => [a, b]
@@ -223,19 +236,101 @@ fn World.shape_outcome(self, shape: Shape, known: Known) -> Outcome {
   day = if days.size < legs.size { none } else { shape.pick(days) }
   earliest = shape.pick(outcomes.map(outcome => outcome.earliest else -unlimited))
   latest = shape.pick(outcomes.map(outcome => outcome.latest else unlimited))
+  notes = outcomes.flat_map(outcome => marks(is_replaced) + outcome.notes)
+  Outcome { day, earliest, latest, notes, is_outside: outcomes.any(outcome => outcome.is_outside) }
+}
 
-  var verdict = if day is some(final) { @season.shown(final) } else { "unknown" }
-  if day is none and earliest is some(limit) {
-    verdict.add(", but no earlier than {@season.shown(limit)}")
-  }
+fn marks(is_replaced: Bool) -> List<Text> {
+  if is_replaced { ["replaced"] } else { [] }
+}
 
-  if day is none and latest is some(limit) {
-    verdict.add(if earliest is none { ", but" } else { " and" })
+fn World.verdict(self, outcome: Outcome) -> Text {
+  if outcome.day is some(final) { return @season.shown(final) }
+  var verdict = if outcome.is_vacated { "vacated" } else { "unknown" }
+  if outcome.earliest is some(limit) { verdict.add(", but no earlier than {@season.shown(limit)}") }
+  if outcome.latest is some(limit) {
+    verdict.add(if outcome.earliest is none { ", but" } else { " and" })
     verdict.add(" no later than {@season.shown(limit)}")
   }
 
-  notes = ["n{known.days.size}: {verdict}"] + outcomes.flat_map(outcome => outcome.notes)
-  Outcome { day, earliest, latest, notes }
+  verdict
+}
+
+fn Edit.replaces(self) -> Bool { @act is :set(_) | :vacate }
+
+fn Edit.is_replaced(self, edits: [Edit]) -> Bool {
+  edits.any(other => other.target == @target and other.granted > @granted and other.replaces())
+}
+
+fn World.refuses(self, edits: [Edit]) -> Bool {
+  edits.any(one => {
+    others = edits.filter(other => other.target == one.target)
+    next = others.filter(other => other.granted > one.granted).min_by(other => other.granted)
+    others.count(other => other.granted == one.granted) > 1
+      or (one.act is :vacate and next?.act is some(:extend(_, _)))
+      or (one.act is :set(day) and @is_open(day) != true and not one.is_replaced(edits))
+  })
+}
+
+// The edits, less any that would have the case refused. Each target is a rule's place in `shapes`.
+fn World.changes(self) -> List<Edit> {
+  if @shapes.is_empty() { return [] }
+  drawn = @edits.map(change => Edit { ..change, target: change.target % @shapes.size })
+  if not @refuses(drawn) { return drawn }
+  var changes = List<Edit>()
+  for change in drawn {
+    if not @refuses(changes + [change]) { changes.push(change) }
+  }
+
+  changes
+}
+
+// `changes` are this deadline's. Each is applied, even one that a later one will overwrite.
+fn World.changed_outcome(self, shape: Shape, known: Known, changes: [Edit]) -> Outcome {
+  var now = @shape_outcome(shape, known, changes.any(change => change.replaces()))
+  for change in changes.sorted_by(change => change.granted) {
+    next = match change.act {
+      :extend(amount, kind) => @extended(now, extension(amount, kind), known.days.size)
+      :set(day) => Outcome { day, earliest: day, latest: day, notes: [] }
+      :vacate => Outcome { day: none, earliest: none, latest: none, notes: [], is_vacated: true }
+    }
+
+    is_replaced = change.is_replaced(changes)
+    var notes = now.notes + marks(is_replaced) + ["granted {@season.shown(change.granted + 1)}"]
+    if not is_replaced { notes.append(next.notes) }
+    is_outside = next.is_outside or (now.is_outside and not change.replaces())
+    now = Outcome { ..next, notes, is_outside }
+  }
+
+  now
+}
+
+fn extension(amount: Small, kind: Kind) -> Leg {
+  Leg { amount, kind, is_forward: true, source: 0, adds_delivery: false }
+}
+
+fn World.extended(self, now: Outcome, leg: Leg, name: Int) -> Outcome {
+  var next =
+    @leg_outcome(leg, Known { days: [now.day], earliest: [now.earliest], latest: [now.latest] })
+  next.notes = next.notes
+    .filter(note => not note.starts_with("waiting"))
+    .map(note => note.replace("n0 is", "n{name} was"))
+  next
+}
+
+// What's known of every name, and the outcome of each deadline.
+fn World.work_out(self, changes: [Edit]) -> (Known, List<Outcome>) {
+  events = @events.map(day => day.map(number => Int(number)))
+  var known = Known { days: events, earliest: events, latest: events }, outcomes = List<Outcome>()
+  for at, shape in @shapes {
+    outcome = @changed_outcome(shape, known, changes.filter(change => change.target == at))
+    known.days.push(outcome.day)
+    known.earliest.push(outcome.earliest)
+    known.latest.push(outcome.latest)
+    outcomes.push(outcome)
+  }
+
+  (known, outcomes)
 }
 
 // A side with no limit may be this far off.
@@ -326,12 +421,22 @@ fn World.calendar_text(self) -> Text {
   text
 }
 
-fn World.case_text(self) -> Text {
+fn World.case_text(self, changes: [Edit]) -> Text {
   var text = ""
   for at, day in @events {
     date = if day is some(known) { " {@season.written(known)}" } else { "" }
     method = if at == 0 and @method is some(used) { " by {used.name}" } else { "" }
     if date + method != "" { text.add("n{at}{date}{method}\n") }
+  }
+
+  for change in changes {
+    effect: Text = match change.act {
+      :extend(amount, kind) => "extended {extension(amount, kind).size()} {kind.words}"
+      :set(day) => "set to {@season.written(day)}"
+      :vacate => "vacated"
+    }
+
+    text.add("n{change.target + 2} {effect} on {@season.written(change.granted + 1)}\n")
   }
 
   text
@@ -341,23 +446,23 @@ fn World.case_text(self) -> Text {
 fn check(world: World) -> List<Outcome> {
   book = Rulebook.new(parse.read_rules(world.rules_text()))
   calendar = parse.read_calendar(world.calendar_text())
-  schedule = deadlines.derive(calendar, book, parse.read_case(world.case_text()))
+  schedule = deadlines.derive(calendar, book, parse.read_case(world.case_text(world.changes())))
   sections =
     report.lines(schedule, calendar).split_where(line => line == "").map(lines => notes_in(lines))
 
-  events = world.events.map(day => day.map(number => Int(number)))
-  var known = Known { days: events, earliest: events, latest: events }
-  var outcomes = List<Outcome>(), is_outside = false
-  for shape in world.shapes {
-    outcome = world.shape_outcome(shape, known)
-    expect sections.filter(notes => notes[0].starts_with("n{known.days.size}:")) == [outcome.notes]
-    is_outside = is_outside or outcome.notes.any(note => note.starts_with("OUTSIDE"))
-    known.days.push(outcome.day)
-    known.earliest.push(outcome.earliest)
-    known.latest.push(outcome.latest)
-    outcomes.push(outcome)
+  (known, outcomes) = world.work_out(world.changes())
+  (_, unchanged) = world.work_out([])
+  for at, outcome in outcomes {
+    var heading = "n{at + 2}: {world.verdict(outcome)}"
+    if unchanged[at].day is some(day) and outcome.day != day {
+      heading.add(" (by the rules alone: {world.season.shown(day)})")
+    }
+
+    expect sections.filter(notes => notes[0].starts_with("n{at + 2}:"))
+      == [[heading] + outcome.notes]
   }
 
+  is_outside = outcomes.any(outcome => outcome.is_outside)
   is_possible = can_keep(world.orders(), known)
   expect sections.any(notes => notes.any(note => note.starts_with("IMPOSSIBLE"))) == not is_possible
   expect schedule.needs_attention() == (is_outside or not is_possible)
@@ -370,11 +475,20 @@ fn check(world: World) -> List<Outcome> {
 }
 
 fn notes_in(section: [Text]) -> List<Text> {
-  section
-    .map(line => Text(line.trim()))
-    .filter(
-      line => line.contains(": ") or line.starts_with("waiting") or line.starts_with("OUTSIDE")
-    )
+  var notes = List<Text>()
+  for indented in section {
+    line = indented.trim()
+    notes.append(marks(line.starts_with("replaced: ")))
+    if line.cut_text(", granted ").1 is some(day) {
+      notes.push("granted {day}")
+    } else if line.starts_with("waiting")
+        or line.starts_with("OUTSIDE")
+        or (line.contains(": ") and not line.starts_with("replaced: ")) {
+      notes.push(line)
+    }
+  }
+
+  notes
 }
 
 test "chains of rules agree with the model" (world: World) { _ = check(world) }
@@ -504,4 +618,68 @@ test "once the rest is entered, a date keeps to the limit that the report gave" 
     if shown.latest is some(limit) { expect final <= limit }
     if shown.earliest is some(limit) { expect final >= limit }
   }
+}
+
+// Changes go to n3. It has a date if both events do, and otherwise both limits, or it's outside the
+// calendar. The rules after it count from it both ways, and choose it.
+fn changed_world(events: [Day?; 2], edits: Edits) -> World {
+  near = Leg { amount: 0, kind: :days, is_forward: true, source: 0, adds_delivery: false }
+  World {
+    season: :summer,
+    weekend: none,
+    holidays: [151, 186],
+    events,
+    method: none,
+    shapes: [
+      :earlier(Leg { ..near, amount: 9 }, Leg { ..near, source: 1 }),
+      :later(Leg { ..near, source: 2, is_bare: true }, near),
+      :one(Leg { ..near, amount: 4, is_forward: false, source: 3 }),
+      :earlier(Leg { ..near, source: 3, is_bare: true }, Leg { ..near, amount: 12, source: 4 }),
+    ],
+    links: [Link { first: 3, second: 1, allows_same_day: false }],
+    edits,
+  }
+}
+
+// The 149th day is a Saturday, and the 233rd is outside the calendar.
+const acts: List<Act> = [
+  :extend(0, :court),
+  :extend(3, :court),
+  :extend(9, :days),
+  :extend(2, :months),
+  :set(140),
+  :set(149),
+  :set(233),
+  :vacate,
+]
+
+test "any three changes in a row agree with the model, or are refused just when it says" {
+  set_time_limit(120s)
+  (first, second, third) = (each(acts), each(acts), each(acts))
+  edits: Edits = [
+    Edit { target: 1, granted: 2, act: third },
+    Edit { target: 1, granted: 0, act: first },
+    Edit { target: 1, granted: 1, act: second },
+  ]
+  starts: List<[Day?; 2]> = [[145, 160], [145, none], [165, none], [125, 160]]
+  for events in starts {
+    world = changed_world(events, edits)
+    expect is_refused(world) == world.refuses(edits)
+    _ = check(world)
+  }
+}
+
+test "changes to several deadlines are refused just when the model says" (drawn: Edits) {
+  edits = drawn.map(change => Edit { ..change, target: change.target % 2 })
+  world = changed_world([145, 160], edits)
+  expect is_refused(world) == world.refuses(edits)
+  _ = check(world)
+}
+
+fn is_refused(world: World) -> Bool {
+  book = Rulebook.new(parse.read_rules(world.rules_text()))
+  calendar = parse.read_calendar(world.calendar_text())
+  case = parse.read_case(world.case_text(world.edits))
+  _ = deadlines.derive(calendar, book, case) catch _ { return true }
+  false
 }
