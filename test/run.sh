@@ -42,3 +42,28 @@ code=0
 "$PROGRAM" --calendar calendar --rules rules case > out || code=$?
 test "$code" = 1
 grep -q 'OUTSIDE THE CALENDAR' out
+
+# The chain again, with every deadline extended, so each is two court days after the one before.
+{ echo 'event d0'; cat chain; } > rules
+{
+  cat case
+  awk 'BEGIN { for (i = 1; i <= 100000; i++) print "d" i " extended 1 court day on 2027-01-04" }'
+} > extended
+"$PROGRAM" --calendar calendar --rules rules extended > out
+test "$(grep -c 'by the rules alone' out)" = 100000
+grep -qx 'd100000: Mon 2793-08-16 (by the rules alone: Mon 2410-04-26)' out
+
+# 200,000 changes to one deadline, written last to first. The middle one replaces the first half.
+printf 'event d0\ndeadline d1 = 1 court day after d0\n' > rules
+{
+  cat case
+  awk 'BEGIN {
+    for (i = 200000; i > 0; i--) {
+      effect = i == 100000 ? "set to 2027-01-04" : "extended 1 court day"
+      printf "d1 %s on %d-01-%02d\n", effect, 1000 + int(i / 25), 1 + i % 25
+    }
+  }'
+} > changed
+"$PROGRAM" --calendar calendar --rules rules changed > out
+test "$(head -n 1 out)" = 'd1: Mon 2410-04-26 (by the rules alone: Tue 2027-01-05)'
+test "$(grep -c '^  replaced: ' out)" = 100000
