@@ -20,6 +20,8 @@ pub type Fault =
 
 // Here and below, `changes` are one deadline's, in the order that they were granted.
 pub fn first_fault(changes: [Change], calendar: Calendar) -> Fault? {
+  claim (result is none) == are_valid(changes, calendar)
+
   for at in 1..changes.size {
     (before, after) = (changes[at - 1], changes[at])
     if before.granted == after.granted { return :same_day(after.granted) }
@@ -38,5 +40,21 @@ pub fn first_fault(changes: [Change], calendar: Calendar) -> Fault? {
 
 // Where the last `set_to` or `vacated` is. It replaces the rule, and all the changes before it.
 pub fn last_replacement(changes: [Change]) -> Int? {
+  claim every at in 0..changes.size { is_replaced(changes, at) == (at < (result else 0)) }
+
   changes.find_last_where(each => each.effect is not :extended(_))
+}
+
+pub spec fn is_replaced(changes: [Change], at: Int) -> Bool {
+  any later, each in changes { later > at and each.effect is :set_to(_) | :vacated }
+}
+
+pub spec fn are_valid(changes: [Change], calendar: Calendar) -> Bool {
+  (every at in 1..changes.size {
+    changes[at - 1].granted != changes[at].granted
+      and not (changes[at - 1].effect is :vacated and changes[at].effect is :extended(_))
+  })
+    and every at, each in changes {
+      if each.effect is :set_to(date) and not is_replaced(changes, at) { calendar.is_open(date) }
+    }
 }

@@ -14,7 +14,7 @@ import ./counting { Counting, Delivery }
 import ./limit { Limits, Standing, limits_of, standing_of }
 import ./rulebook { Choice, Count, Formula, Rule, Rulebook, Term }
 import ./sequence { Conflict, find_conflicts }
-import ./step
+import ./step { Period }
 
 // What's known of a case's events, by name. An event may have a delivery method and no date yet, as
 // when a notice is going to be mailed. A deadline's `changes` may be listed in any order.
@@ -26,6 +26,16 @@ pub data Case {
 
 // In the order that they were granted.
 pub fn Case.changes_to(self, name: Str) -> List<Change> {
+  claim if @changes.get(name) is some(given) {
+    is_permutation(result, given)
+  } else {
+    result.is_empty()
+  }
+
+  claim every at, each in result {
+    every earlier in 0..at { result[earlier].granted <= each.granted }
+  }
+
   listed = @changes.get(name) else return []
   listed.sorted_by(each => each.granted)
 }
@@ -100,6 +110,20 @@ fn Side.standing(self) -> Standing {
 pub type Outcome = extended(Side) | set_to(Date) | vacated | replaced
 
 pub fn Outcome.standing(self) -> Standing {
+  // The claims of `derive` rely on this function, so it has its own.
+  claim result.date == match self {
+    :extended(side) => side.working.date()
+    :set_to(date) => date
+    :vacated | :replaced => none
+  }
+
+  claim result.limits
+    == if self is :extended(side) and result.date is none {
+      side.limits()
+    } else {
+      Limits { earliest: none, latest: none }
+    }
+
   match self {
     :extended(side) => side.standing()
     :set_to(date) => Standing { date }
@@ -186,14 +210,16 @@ pub data Schedule {
 pub fn Schedule.needs_attention(self) -> Bool {
   claim result
     == (@conflicts.size > 0 or any deadline in @deadlines {
-      any side in deadline.sides { side.working is :outside_calendar }
+      deadline.is_extended_outside_calendar()
+        or (not deadline.is_rule_replaced()
+          and any side in deadline.sides { side.working is :outside_calendar })
     })
 
   not @conflicts.is_empty() or @deadlines.any(deadline => deadline.leaves_calendar())
 }
 
 pub fn derive(calendar: Calendar, book: Rulebook, case: Case) -> Schedule fails CaseError {
-  claim succeeds == case.fits(book)
+  claim succeeds == (case.fits(book) and case.has_valid_changes(calendar, book))
 
   // No rule is left out, and `dates` has just what was entered and what was derived.
   claim if succeeds {
@@ -216,26 +242,34 @@ pub fn derive(calendar: Calendar, book: Rulebook, case: Case) -> Schedule fails 
   claim if succeeds {
     every deadline in result.deadlines {
       deadline.follows_rule(calendar, book, case, result.dates, result.limits)
+        and deadline.follows_changes(calendar, book, case)
     }
   }
 
-  // No deadline is on a closed day, or has a date when something that it depends on has none.
+  // A rule is only replaced by a `set_to` or a `vacated`, and a deadline stands vacated if that's
+  // its last change.
+  claim if succeeds {
+    every deadline in result.deadlines {
+      deadline.is_rule_replaced()
+          == (any each in deadline.changes { each.change.effect is :set_to(_) | :vacated })
+        and deadline.is_vacated() == (deadline.changes.last()?.change.effect is some(:vacated))
+    }
+  }
+
+  // No deadline is on a closed day. Nor has it a date when something that it depends on has none,
+  // unless its rule was replaced.
   claim if succeeds {
     every deadline in result.deadlines {
       if deadline.date is some(date) {
         calendar.is_open(date)
-          and every term in deadline.rule.formula.terms() { result.dates.has(term.source()) }
+          and (deadline.is_rule_replaced()
+            or every term in deadline.rule.formula.terms() { result.dates.has(term.source()) })
       }
     }
   }
 
-  // A deadline only lacks a date if it's waiting for something, or a count leaves the calendar.
   claim if succeeds {
-    every deadline in result.deadlines {
-      (deadline.date is none) == any side in deadline.sides {
-        side.working is :needs_date(_) | :needs_delivery(_) | :outside_calendar
-      }
-    }
+    every deadline in result.deadlines { (deadline.date is none) == deadline.is_held_up() }
   }
 
   // A broken order is flagged, and a case that's possible isn't.
@@ -277,9 +311,10 @@ fn Case.without_changes(self) -> Case { Case { dates: @dates, methods: @methods 
 
 // Works out just the schedule's deadlines, dates and limits.
 fn apply_rules(calendar: Calendar, book: Rulebook, case: Case) -> Schedule {
-  proved require case.fits(book)
+  proved require case.fits(book) and case.has_valid_changes(calendar, book)
 
   claim result.is_derived(calendar, book, case)
+  claim every deadline in result.deadlines { deadline.is_sound(calendar) }
 
   var dates = case.dates, limits = Map<Text, Limits>(), deadlines = List<Deadline>()
   for at, rule in book.rules {
@@ -300,12 +335,11 @@ fn apply_rules(calendar: Calendar, book: Rulebook, case: Case) -> Schedule {
       deadline.follows_rule(calendar, book, case, dates, limits)
     }
 
-    invariant every deadline in deadlines {
-      if deadline.date is some(date) { calendar.is_open(date) }
-    }
+    invariant every deadline in deadlines { deadline.follows_changes(calendar, book, case) }
+    invariant every deadline in deadlines { deadline.is_sound(calendar) }
 
     deadline = apply(rule, calendar, book, case, dates, limits)
-    prove if deadline.date is some(date) { calendar.is_open(date) }
+    proof follows_soundly(deadline, calendar, book, case, dates, limits)
 
     // No rule so far names this one, so it can't upset a deadline that's already derived.
     spec old_dates = dates
@@ -337,7 +371,7 @@ fn apply_rules(calendar: Calendar, book: Rulebook, case: Case) -> Schedule {
 
 // A misspelled event would otherwise just leave its deadlines unknown.
 fn Case.check(self, calendar: Calendar, book: Rulebook) fails CaseError {
-  claim succeeds == @fits(book)
+  claim succeeds == (@fits(book) and @has_valid_changes(calendar, book))
 
   for name, _ in @dates {
     if book.events.has(name) { continue }
@@ -366,9 +400,10 @@ fn apply(
   dates: Map<Text, Date>,
   limits: Map<Text, Limits>,
 ) -> Deadline {
-  proved require case.fits(book)
+  proved require case.fits(book) and case.has_valid_changes(calendar, book)
 
   claim result.rule == rule and result.follows_rule(calendar, book, case, dates, limits)
+  claim result.follows_changes(calendar, book, case)
 
   sides: List<Side> = match rule.formula {
     :single(term) => [
@@ -397,10 +432,26 @@ fn apply_changes(
 ) -> (List<AppliedChange>, Date?) {
   proved require case.fits(book)
 
+  claim are_applied(result.0, case.changes_to(name), name, by_rule, calendar, book, case)
+  claim result.1 == standing_after(result.0, result.0.size, by_rule).date
+
   changes = case.changes_to(name)
   first_in_force = change.last_replacement(changes) else 0
   var applied = List<AppliedChange>(), standing = by_rule
   for at, each in changes {
+    invariant applied.size == at and standing == standing_after(applied, at, by_rule)
+    invariant every done in 0..at {
+      applied[done].is_right(
+        changes,
+        done,
+        name,
+        standing_after(applied, done, by_rule),
+        calendar,
+        book,
+        case,
+      )
+    }
+
     outcome: Outcome = match each.effect {
       _ if at < first_in_force => :replaced
       :set_to(date) => :set_to(date)
@@ -458,8 +509,8 @@ fn work_out(term: Term, calendar: Calendar, book: Rulebook, case: Case, source: 
   )
 }
 
-// As more of a case is entered, or the calendar is made longer, no date that was given changes, and
-// a deadline that gets its date keeps to the limits that it had.
+// As more events and methods are entered, or the calendar is made longer, no date that was given
+// changes, and a deadline that gets its date keeps to the limits that it had.
 pub proof fn limits_are_kept(
   book: Rulebook,
   calendar: Calendar,
@@ -468,6 +519,7 @@ pub proof fn limits_are_kept(
   fuller: Case,
 ) {
   require longer.extends(calendar) and fuller.extends(case)
+  require every name: Text { fuller.changes.get(name) == case.changes.get(name) }
 
   claim if derive(calendar, book, case) returns now and derive(longer, book, fuller) returns later {
     every deadline in now.deadlines { deadline.is_kept_by(later.dates.get(deadline.rule.name)) }
@@ -485,14 +537,87 @@ pub spec fn Case.extends(self, other: Case) -> Bool {
 }
 
 pub spec fn Deadline.is_kept_by(self, final: Date?) -> Bool {
-  if @date is not none { return final == @date }
-  date = final else return true
-  @limits().allow(time.epoch_day(date))
+  Standing { date: @date, limits: @limits() }.is_kept_by(final)
 }
 
 pub spec fn Case.fits(self, book: Rulebook) -> Bool {
   (every event, _ in @dates { book.events.has(event) })
     and every event, method in @methods { book.events.has(event) and book.deliveries.has(method) }
+}
+
+pub spec fn Case.has_valid_changes(self, calendar: Calendar, book: Rulebook) -> Bool {
+  every name, _ in @changes {
+    book.positions.has(name) and change.are_valid(@changes_to(name), calendar)
+  }
+}
+
+// A deadline only lacks a date if it's vacated, it's waiting for something, or a count leaves the
+// calendar.
+pub spec fn Deadline.is_held_up(self) -> Bool {
+  @is_vacated()
+    or @is_extended_outside_calendar()
+    or (not @is_rule_replaced() and any side in @sides {
+      side.working is :needs_date(_) | :needs_delivery(_) | :outside_calendar
+    })
+}
+
+pub spec fn Deadline.is_extended_outside_calendar(self) -> Bool {
+  any each in @changes {
+    each.outcome is :extended(side) and side.working is :outside_calendar
+  }
+}
+
+// The case's changes lead from the rule's date or limits to the deadline's, with none left out.
+pub spec fn Deadline.follows_changes(self, calendar: Calendar, book: Rulebook, case: Case) -> Bool {
+  by_rule = @standing_by_rule()
+  last = standing_after(@changes, @changes.size, by_rule)
+  are_applied(@changes, case.changes_to(@rule.name), @rule.name, by_rule, calendar, book, case)
+    and @date == last.date
+    and @limits() == last.limits
+}
+
+spec fn standing_after(applied: [AppliedChange], done: Int, by_rule: Standing) -> Standing {
+  if 0 < done <= applied.size { applied[done - 1].outcome.standing() } else { by_rule }
+}
+
+spec fn are_applied(
+  applied: [AppliedChange],
+  changes: [Change],
+  name: Text,
+  by_rule: Standing,
+  calendar: Calendar,
+  book: Rulebook,
+  case: Case,
+) -> Bool {
+  applied.size == changes.size and every at, each in applied {
+    each.is_right(changes, at, name, standing_after(applied, at, by_rule), calendar, book, case)
+  }
+}
+
+// This is the change that's `at` that place in order, and it was applied to what stood `before` it.
+spec fn AppliedChange.is_right(
+  self,
+  changes: [Change],
+  at: Int,
+  name: Text,
+  before: Standing,
+  calendar: Calendar,
+  book: Rulebook,
+  case: Case,
+) -> Bool {
+  if changes.get(at) != @change { return false }
+  if change.is_replaced(changes, at) { return @outcome is :replaced }
+  match @change.effect {
+    :set_to(date) => @outcome == :set_to(date)
+    :vacated => @outcome is :vacated
+    :extended(period) => @outcome is :extended(side)
+      and side.follows_term(extension_of(name, period), calendar, book, case, before)
+  }
+}
+
+// An extension counts forward and adds no days for delivery, whatever the rule does.
+spec fn extension_of(name: Text, period: Period) -> Term {
+  :count(Count { period, direction: :forward, from: name, delivery_of: none })
 }
 
 pub spec fn Deadline.follows_rule(

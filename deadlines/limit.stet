@@ -28,3 +28,10 @@ pub spec fn Limits.allow(self, day: Int) -> Bool {
   (if @earliest is some(date) { day >= time.epoch_day(date) })
     and if @latest is some(date) { day <= time.epoch_day(date) }
 }
+
+// The date that's given in the end is the same, or else is within the limits.
+pub spec fn Standing.is_kept_by(self, final: Date?) -> Bool {
+  if @date is not none { return final == @date }
+  date = final else return true
+  @limits.allow(time.epoch_day(date))
+}

@@ -139,7 +139,12 @@ pub type Rulebook {
   pub readonly orders: List<Order>,  // Those that lead to a name come before those that leave it.
 }
   claim are_in_dependency_order(@rules, @positions, @events)
+  claim lists_only_rules(@positions, @rules)
   claim are_in_time_order(@orders)
+
+pub spec fn lists_only_rules(positions: Map<Text, Int>, rules: [Rule]) -> Bool {
+  every name, at in positions { 0 <= at < rules.size and rules[at].name == name }
+}
 
 pub spec fn are_in_time_order(orders: [Order]) -> Bool {
   every at, order in orders {
@@ -240,6 +245,7 @@ fn in_dependency_order(
   proved require are_numbered(draft.rules, draft.rules.size, numbers, events)
 
   claim if succeeds { are_in_dependency_order(result.0, result.1, events) }
+  claim if succeeds { lists_only_rules(result.1, result.0) }
   claim if succeeds { have_same_rules(result.0, draft.rules) }
   claim if fails error { error.is_true_of(draft) }
 
@@ -267,6 +273,9 @@ fn in_dependency_order(
   var positions = Map<Text, Int>()
   for at, rule in rules {
     invariant every done in 0..at { positions.get(rules[done].name) == sorted.ranks[done] }
+    invariant every name, rank in positions {
+      0 <= rank < sorted.items.size and rules[sorted.items[rank]].name == name
+    }
 
     positions[rule.name] = sorted.ranks[at]
   }

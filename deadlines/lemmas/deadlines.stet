@@ -32,10 +32,93 @@ spec fn Schedule.is_derived(self, calendar: Calendar, book: Rulebook, case: Case
         and @dates.get(deadline.rule.name) == deadline.date
         and limits_of(deadline.rule.name, @limits) == deadline.limits()
         and deadline.follows_rule(calendar, book, case, @dates, @limits)
+        and deadline.follows_changes(calendar, book, case)
     }
 }
 
-// By induction on the rules, since each needs only events and those before it.
+// How the deadline stood after the first `done` of its changes.
+spec fn Deadline.stood(self, done: Int) -> Standing {
+  standing_after(@changes, done, @standing_by_rule())
+}
+
+// What `derive` claims of each deadline by itself.
+spec fn Deadline.is_sound(self, calendar: Calendar) -> Bool {
+  (if @date is some(date) { calendar.is_open(date) })
+    and (@date is none) == @is_held_up()
+    and @is_rule_replaced()
+      == (any each in @changes { each.change.effect is :set_to(_) | :vacated })
+    and @is_vacated() == (@changes.last()?.change.effect is some(:vacated))
+}
+
+proof fn follows_soundly(
+  deadline: Deadline,
+  calendar: Calendar,
+  book: Rulebook,
+  case: Case,
+  dates: Map<Text, Date>,
+  limits: Map<Text, Limits>,
+) {
+  require case.has_valid_changes(calendar, book)
+  require deadline.follows_rule(calendar, book, case, dates, limits)
+  require deadline.follows_changes(calendar, book, case)
+  require every term in deadline.rule.formula.terms() {
+    if term is :deadline(name) and dates.get(name) is some(date) { calendar.is_open(date) }
+  }
+
+  claim deadline.is_sound(calendar)
+
+  changes = case.changes_to(deadline.rule.name)
+  prove change.are_valid(changes, calendar)
+  first = change.last_replacement(changes)
+  prove deadline.is_rule_replaced() == (first is not none)
+  prove if deadline.standing_by_rule().date is some(date) { calendar.is_open(date) }
+  prove (deadline.standing_by_rule().date is none) == any side in deadline.sides {
+    side.working is :needs_date(_) | :needs_delivery(_) | :outside_calendar
+  }
+
+  start = if first is some(at) { at + 1 } else { 0 }
+  prove every at in start..changes.size { deadline.changes[at].outcome is :extended(_) }
+  prove every at in 0..start { deadline.changes[at].outcome is not :extended(_) }
+  extensions_keep_a_date(start, changes.size, deadline, calendar, book, case)
+  prove deadline.is_vacated() == (deadline.changes.last()?.change.effect is some(:vacated))
+  prove if deadline.date is some(date) { calendar.is_open(date) }
+  prove (deadline.date is none) == deadline.is_held_up()
+}
+
+// A run of extensions gives a date just if it began with one, and none of them leaves the calendar.
+proof fn extensions_keep_a_date(
+  start: Int,
+  done: Int,
+  deadline: Deadline,
+  calendar: Calendar,
+  book: Rulebook,
+  case: Case,
+) {
+  require deadline.follows_changes(calendar, book, case)
+  require 0 <= start <= done <= deadline.changes.size
+  require every at in start..done { deadline.changes[at].outcome is :extended(_) }
+  decreases done
+
+  claim (deadline.stood(done).date is none)
+    == (deadline.stood(start).date is none or any at in start..done {
+      deadline.changes[at].outcome is :extended(side) and side.working is :outside_calendar
+    })
+
+  if start < done {
+    extensions_keep_a_date(start, done - 1, deadline, calendar, book, case)
+  }
+}
+
+// Each induction on the rules rests on this.
+proof fn needs_only_earlier(book: Rulebook, at: Int) {
+  require 0 <= at < book.rules.size
+
+  claim every term in book.rules[at].formula.terms() {
+    book.events.has(term.source())
+      or any earlier in 0..at { book.rules[earlier].name == term.source() }
+  }
+}
+
 proof fn all_are_kept(
   done: Int,
   book: Rulebook,
@@ -47,65 +130,149 @@ proof fn all_are_kept(
   later: Schedule,
 ) {
   require longer.extends(calendar) and fuller.extends(case)
+  require every name: Text { fuller.changes.get(name) == case.changes.get(name) }
   require now.is_derived(calendar, book, case) and later.is_derived(longer, book, fuller)
   require 0 <= done <= book.rules.size
   decreases done
 
-  claim every at in 0..done { now.deadlines[at].is_kept_by(later.deadlines[at].date) }
+  claim every at in 0..done { now.name_is_kept_by(later, book.rules[at].name) }
 
   if done > 0 {
     all_are_kept(done - 1, book, calendar, case, now, longer, fuller, later)
+    needs_only_earlier(book, done - 1)
+    prove every event in book.events { now.name_is_kept_by(later, event) }
     (before, after) = (now.deadlines[done - 1], later.deadlines[done - 1])
-    terms = book.rules[done - 1].formula.terms()
-    prove every term in terms {
-      if now.dates.has(term.source()) {
-        later.dates.get(term.source()) == now.dates.get(term.source())
-      }
-    }
+    rule_is_kept(book, calendar, case, now, before, longer, fuller, later, after)
+    changes_are_kept(before.changes.size, book, calendar, case, before, longer, fuller, after)
+    prove now.name_is_kept_by(later, book.rules[done - 1].name)
+  }
+}
 
-    prove every at, term in terms {
-      if before.sides[at].working.date() is some(date) { after.sides[at].working.date() == date }
-    } by {
-      working_is_kept(
-        term,
+spec fn Schedule.standing(self, name: Text) -> Standing { standing_of(name, @dates, @limits) }
+
+spec fn Schedule.name_is_kept_by(self, later: Schedule, name: Text) -> Bool {
+  opaque
+  now = @standing(name)
+  now.is_kept_by(later.dates.get(name)) and (now.date is none or now.limits == Limits {})
+}
+
+proof fn rule_is_kept(
+  book: Rulebook,
+  calendar: Calendar,
+  case: Case,
+  now: Schedule,
+  before: Deadline,
+  longer: Calendar,
+  fuller: Case,
+  later: Schedule,
+  after: Deadline,
+) {
+  require longer.extends(calendar) and fuller.extends(case) and before.rule == after.rule
+  require before.follows_rule(calendar, book, case, now.dates, now.limits)
+  require after.follows_rule(longer, book, fuller, later.dates, later.limits)
+  require every term in before.rule.formula.terms() { now.name_is_kept_by(later, term.source()) }
+
+  claim before.standing_by_rule().is_kept_by(after.standing_by_rule().date)
+
+  prove every at, term in before.rule.formula.terms() {
+    before.sides[at].standing().is_kept_by(after.sides[at].working.date())
+  } by {
+    (source, final) = (now.standing(term.source()), later.standing(term.source()))
+    side_is_kept(
+      term,
+      book,
+      calendar,
+      case,
+      source,
+      before.sides[at],
+      longer,
+      fuller,
+      final,
+      after.sides[at],
+    )
+  }
+}
+
+// By induction on a deadline's changes.
+proof fn changes_are_kept(
+  done: Int,
+  book: Rulebook,
+  calendar: Calendar,
+  case: Case,
+  before: Deadline,
+  longer: Calendar,
+  fuller: Case,
+  after: Deadline,
+) {
+  require longer.extends(calendar) and fuller.extends(case) and before.rule == after.rule
+  require before.follows_changes(calendar, book, case)
+    and after.follows_changes(longer, book, fuller)
+  require before.standing_by_rule().is_kept_by(after.standing_by_rule().date)
+  require fuller.changes.get(before.rule.name) == case.changes.get(before.rule.name)
+  require 0 <= done <= before.changes.size
+  decreases done
+
+  claim after.changes.size == before.changes.size
+  claim before.stood(done).is_kept_by(after.stood(done).date)
+
+  prove case.changes_to(before.rule.name) == fuller.changes_to(before.rule.name)
+
+  if done > 0 {
+    changes_are_kept(done - 1, book, calendar, case, before, longer, fuller, after)
+    (one, other) = (before.changes[done - 1], after.changes[done - 1])
+    if one.change.effect is :extended(period)
+        and one.outcome is :extended(side)
+        and other.outcome is :extended(final) {
+      side_is_kept(
+        extension_of(before.rule.name, period),
         book,
         calendar,
         case,
-        now.dates.get(term.source()),
-        before.sides[at].working,
+        before.stood(done - 1),
+        side,
         longer,
         fuller,
-        after.sides[at].working,
+        after.stood(done - 1),
+        final,
       )
     }
+  }
+}
 
-    prove every term in terms {
-      if later.dates.get(term.source()) is some(final) {
-        limits_of(term.source(), now.limits).allow(time.epoch_day(final))
-      }
-    }
+proof fn side_is_kept(
+  term: Term,
+  book: Rulebook,
+  calendar: Calendar,
+  case: Case,
+  source: Standing,
+  before: Side,
+  longer: Calendar,
+  fuller: Case,
+  final: Standing,
+  after: Side,
+) {
+  require longer.extends(calendar) and fuller.extends(case) and source.is_kept_by(final.date)
+  require source.date is none or source.limits == Limits {}
+  require before.follows_term(term, calendar, book, case, source)
+  require after.follows_term(term, longer, book, fuller, final)
 
-    prove every at, term in terms {
-      if after.sides[at].working.date() is some(final) {
-        before.sides[at].limits().allow(time.epoch_day(final))
-      }
-    } by {
-      (side, limits) = (before.sides[at], limits_of(term.source(), now.limits))
-      (source, working) = (later.dates.get(term.source()), after.sides[at].working)
-      if side.from_earliest is some(carried) {
-        workings_keep_order(
-          term, book, calendar, case, limits.earliest, carried, longer, fuller, source, working,
-        )
-      }
+  claim before.standing().is_kept_by(after.working.date())
 
-      if side.from_latest is some(carried) {
-        workings_keep_order(
-          term, book, calendar, case, limits.latest, carried, longer, fuller, source, working,
-        )
-      }
-    }
+  working_is_kept(
+    term, book, calendar, case, source.date, before.working, longer, fuller, after.working,
+  )
+  if before.from_earliest is some(carried) {
+    workings_keep_order(
+      term, book, calendar, case, source.limits.earliest, carried, longer, fuller, final.date,
+      after.working,
+    )
+  }
 
-    prove before.is_kept_by(after.date)
+  if before.from_latest is some(carried) {
+    workings_keep_order(
+      term, book, calendar, case, source.limits.latest, carried, longer, fuller, final.date,
+      after.working,
+    )
   }
 }
 
