@@ -5,7 +5,7 @@ pub module
 must not panic
 must terminate
 
-part lemmas/deadlines
+part lemmas/deadlines, lemmas/changes
 
 import time { Date }
 import ./calendar { Calendar }
@@ -294,6 +294,15 @@ pub fn derive(calendar: Calendar, book: Rulebook, case: Case) -> Schedule fails 
       }
   }
 
+  // `rules_alone_are_right` says this in terms of two calls of `derive`.
+  claim if succeeds {
+    identical(result.dates, apply_rules(calendar, book, case).dates) and every name: Text {
+      alone = apply_rules(calendar, book, case.without_changes()).dates.get(name)
+      is_same = case.changes.is_empty() or alone == result.dates.get(name)
+      result.by_rules_alone.get(name) == if is_same { none } else { alone }
+    }
+  }
+
   case.check(calendar, book)
   var by_rules_alone = Map<Text, Date>()
   if not case.changes.is_empty() {
@@ -307,7 +316,11 @@ pub fn derive(calendar: Calendar, book: Rulebook, case: Case) -> Schedule fails 
   schedule
 }
 
-fn Case.without_changes(self) -> Case { Case { dates: @dates, methods: @methods } }
+fn Case.without_changes(self) -> Case {
+  claim result.has_same_entries(self) and result.changes.is_empty()
+
+  Case { dates: @dates, methods: @methods }
+}
 
 // Works out just the schedule's deadlines, dates and limits.
 fn apply_rules(calendar: Calendar, book: Rulebook, case: Case) -> Schedule {
@@ -527,6 +540,62 @@ pub proof fn limits_are_kept(
 
   if derive(calendar, book, case) returns now and derive(longer, book, fuller) returns later {
     all_are_kept(book.rules.size, book, calendar, case, now, longer, fuller, later)
+  }
+}
+
+// Changes move only their own deadlines, and those that depend on them.
+pub proof fn changes_move_nothing_else(
+  calendar: Calendar,
+  book: Rulebook,
+  case: Case,
+  other: Case,
+  affected: Set<Text>,
+) {
+  require other.has_same_entries(case) and are_affected(affected, book, case, other)
+
+  claim if derive(calendar, book, case) returns now
+      and derive(calendar, book, other) returns later {
+    every rule in book.rules {
+      affected.has(rule.name)
+        or (later.dates.get(rule.name) == now.dates.get(rule.name)
+          and limits_of(rule.name, later.limits) == limits_of(rule.name, now.limits))
+    }
+  }
+
+  if derive(calendar, book, case) returns now and derive(calendar, book, other) returns later {
+    others_stay(book.rules.size, affected, calendar, book, case, now, other, later)
+  }
+}
+
+// `by_rules_alone` has just the dates that the case would have without its changes, and now hasn't.
+pub proof fn rules_alone_are_right(calendar: Calendar, book: Rulebook, case: Case) {
+  spec unchanged = case.without_changes()
+
+  claim if derive(calendar, book, case) returns now {
+    derive(calendar, book, unchanged) returns alone and every rule in book.rules {
+      date = alone.dates.get(rule.name)
+      now.by_rules_alone.get(rule.name)
+        == if date == now.dates.get(rule.name) { none } else { date }
+    }
+  }
+
+  if case.changes.is_empty() {
+    changes_move_nothing_else(calendar, book, case, unchanged, Set())
+  }
+}
+
+// The two cases differ at most in their changes.
+pub spec fn Case.has_same_entries(self, other: Case) -> Bool {
+  @extends(other) and other.extends(self)
+}
+
+// `affected` has each deadline whose changes differ between the cases, and all that depend on
+// those.
+pub spec fn are_affected(affected: Set<Text>, book: Rulebook, case: Case, other: Case) -> Bool {
+  every rule in book.rules {
+    affected.has(rule.name)
+      or (other.changes.get(rule.name) == case.changes.get(rule.name)
+        and every term in rule.formula.terms() { not affected.has(term.source()) })
   }
 }
 
