@@ -5,7 +5,7 @@ pub module
 must not panic
 must terminate
 
-part lemmas/deadlines, lemmas/changes
+part lemmas/deadlines, lemmas/changes, lemmas/extensions
 
 import time { Date }
 import ./calendar { Calendar }
@@ -567,6 +567,29 @@ pub proof fn changes_move_nothing_else(
   }
 }
 
+// Adding extensions makes no date earlier, wherever they fall among the case's other changes.
+pub proof fn extensions_never_shorten(
+  calendar: Calendar,
+  book: Rulebook,
+  case: Case,
+  extended: Case,
+) {
+  require extended.has_same_entries(case) and extended.only_adds_extensions_to(case)
+
+  claim if derive(calendar, book, case) returns now
+      and derive(calendar, book, extended) returns later {
+    every rule in book.rules {
+      if now.dates.get(rule.name) is some(before) and later.dates.get(rule.name) is some(after) {
+        before <= after
+      }
+    }
+  }
+
+  if derive(calendar, book, case) returns now and derive(calendar, book, extended) returns later {
+    none_is_earlier(book.rules.size, calendar, book, case, now, extended, later)
+  }
+}
+
 // `by_rules_alone` has just the dates that the case would have without its changes, and now hasn't.
 pub proof fn rules_alone_are_right(calendar: Calendar, book: Rulebook, case: Case) {
   spec unchanged = case.without_changes()
@@ -587,6 +610,19 @@ pub proof fn rules_alone_are_right(calendar: Calendar, book: Rulebook, case: Cas
 // The two cases differ at most in their changes.
 pub spec fn Case.has_same_entries(self, other: Case) -> Bool {
   @extends(other) and other.extends(self)
+}
+
+pub spec fn Case.only_adds_extensions_to(self, other: Case) -> Bool {
+  (every name, listed in other.changes {
+    every each in listed { @has_change(name, each) }
+  })
+    and every name, listed in @changes {
+      every each in listed { other.has_change(name, each) or each.effect is :extended(_) }
+    }
+}
+
+spec fn Case.has_change(self, name: Text, wanted: Change) -> Bool {
+  @changes.get(name) is some(listed) and listed.has(wanted)
 }
 
 // `affected` has each deadline whose changes differ between the cases, and all that depend on
