@@ -93,7 +93,7 @@ pub fn Working.date(self) -> Date? {
 pub data Side { working: Working, from_earliest: Working? = none, from_latest: Working? = none }
 
 pub fn Side.limits(self) -> Limits {
-  // The claims of `Deadline.limits` rely on this function, so it has its own.
+  // The claims of `Deadline.standing_by_rule` rely on this function, so it has its own.
   claim result.earliest == (@working.date() else @from_earliest?.date())
   claim result.latest == (@working.date() else @from_latest?.date())
 
@@ -142,6 +142,9 @@ pub data Deadline { rule: Rule, date: Date?, sides: List<Side>, changes: List<Ap
 // it had.
 pub fn Deadline.limits(self) -> Limits {
   claim if @date is not none { result.earliest is none and result.latest is none }
+  claim if @date is none {
+    result == standing_after(@changes, @changes.size, @standing_by_rule()).limits
+  }
 
   if @date is not none { return Limits {} }
   last = @changes.last() else return @standing_by_rule().limits
