@@ -21,6 +21,8 @@ None.
 9. A change moves only its own deadline and those that depend on it.
 10. Adding an extension never makes any date earlier.
 11. A rule or a change that's been replaced has no effect on any date, limit or exit code.
+12. A count that's waiting for a delivery method never gives a date. A method is only ever supposed
+    for a limit, and only where the case gives none.
 
 ## Other rules
 - A period rolls once, after its days for delivery, unless its method says `after rolling`.
@@ -37,9 +39,14 @@ None.
 - An event may be on a closed day, or outside the calendar. It's neither moved nor flagged.
 - A count of 0 days or 0 court days still rolls. So a rule can't use a bare event as one side of
   `earlier of` or `later of`: it has to say `0 days after` or `0 days before` it.
-- If a rule adds days for delivery and the case gives no method, the deadline is unknown.
-- A count from a limit that gives no limit isn't shown. The report just says that it's waiting for
-  the deadline that it counts from, or for an extension, that there's no date to extend.
+- While a delivery method is unknown, the quickest and the slowest are found by counting with each
+  of the firm's methods, so they may differ from one count to the next. Of those that tie, the first
+  in the rules is shown.
+- A method whose count needs a day outside the calendar takes away just the limits that it might
+  pass. Any day outside the calendar may be open or closed for that, even at a weekend.
+- A count that gives no limit isn't shown. The report just says that it's waiting for the date that
+  it counts from, or else for the method, or for an extension, that there's no date to extend.
+- A count that lacks both its date and its method says that it's waiting for both, if it has a limit.
 - A replaced rule's counting is still shown under its mark, even if it's waiting for something or
   leaves the calendar.
 - Orders still hold for a vacated deadline, which may be on any day, like an unknown event.
