@@ -16,6 +16,15 @@ pub data Step { action: Action, move: Move }
 // A roll from a day that's already open is kept as a step, which goes nowhere.
 pub data Counting { start: Date, direction: Direction, steps: List<Step>, end: Date }
 
+// The delivery method that it was counted with, if it adds days for one.
+pub fn Counting.method(self) -> Text? {
+  for step in @steps {
+    if step.action is :delivery(delivery) { return delivery.method }
+  }
+
+  none
+}
+
 // Returns none if the count needs a day that the calendar doesn't cover.
 pub fn count(
   calendar: Calendar,
