@@ -49,3 +49,29 @@ test "a firm's only method is both, and a firm with none has neither" {
 test "there's neither if every method leaves the calendar" {
   expect ends([hand, mail], each("2027-12-28", "2026-11-02")) == "none, none"
 }
+
+test "a method that runs off the calendar's far end only hides the slowest" {
+  firm: List<Delivery> = [mail, hand, overnight, adding("never", 9_999_999_999)]
+  expect ends(firm, "2027-12-20") == "2027-12-30 by hand, none"
+  expect ends(firm, "2027-01-11", :backward) == "2027-01-01 by hand, none"
+}
+
+test "a method that ends before it gets to the calendar only hides the quickest" {
+  expect ends([hand, mail], "2026-12-20") == "none, 2027-01-04 by mail"
+  expect ends([hand, mail], "2028-01-12", :backward) == "none, 2027-12-30 by mail"
+}
+
+// The period ends on 30 December, and the calendar says nothing of that day or the next. If they're
+// open, overnight and federal end on Friday the 1st. If not, they end on Monday the 4th.
+test "days before the calendar hide just the limits that depend on them" {
+  other = each(overnight, federal)
+  expect ends([adding("post", 2), other], "2026-12-20") == "2027-01-01 by post, none"
+  expect ends([mail, other], "2026-12-20") == "none, 2027-01-04 by mail"
+}
+
+// Three court days from 30 December end on the 4th if the 31st is open, and on the 5th if not.
+test "court days are counted on from where the calendar begins" {
+  slow = adding("slow", 3, :court_days)
+  expect ends([slow, mail], "2026-12-20") == "2027-01-04 by mail, none"
+  expect ends([slow, adding("post", 6)], "2026-12-20") == "none, 2027-01-05 by post"
+}
