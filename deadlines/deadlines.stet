@@ -12,9 +12,10 @@ import ./calendar { Calendar }
 import ./change { Change, Fault }
 import ./counting { Counting, Delivery }
 import ./limit { Limits, Standing, limits_of, standing_of }
+import ./methods { Speed }
 import ./rulebook { Choice, Count, Formula, Rule, Rulebook, Term }
 import ./sequence { Conflict, find_conflicts }
-import ./step { Period }
+import ./step { Direction, Period }
 
 // What's known of a case's events, by name. An event may have a delivery method and no date yet, as
 // when a notice is going to be mailed. A deadline's `changes` may be listed in any order.
@@ -38,6 +39,12 @@ pub fn Case.changes_to(self, name: Str) -> List<Change> {
 
   listed = @changes.get(name) else return []
   listed.sorted_by(each => each.granted)
+}
+
+// The event whose delivery method the term needs, if the case doesn't give it.
+fn Case.missing_method(self, term: Term) -> Text? {
+  :count(Count { delivery_of: some(event), .. }) = term else return none
+  if @methods.has(event) { none } else { event }
 }
 
 pub type CaseError =
@@ -90,7 +97,16 @@ pub fn Working.date(self) -> Date? {
 
 // One term of a rule. If the deadline that it depends on has limits in place of a date, the term is
 // also worked out from each of those. A working from a limit that has no date just gives no limit.
-pub data Side { working: Working, from_earliest: Working? = none, from_latest: Working? = none }
+//
+// If the term is waiting for the delivery method of an event, `missing_method` names that event.
+// `from_earliest` and `from_latest` then suppose the methods that end earliest and latest, which
+// `Counting.method` names, and both start from the source's date if it has one.
+pub data Side {
+  working: Working,
+  from_earliest: Working? = none,
+  from_latest: Working? = none,
+  missing_method: Text? = none,
+}
 
 pub fn Side.limits(self) -> Limits {
   // The claims of `Deadline.standing_by_rule` rely on this function, so it has its own.
@@ -497,11 +513,50 @@ fn side_for(term: Term, calendar: Calendar, book: Rulebook, case: Case, source: 
 
   claim result.follows_term(term, calendar, book, case, source)
 
-  Side {
-    working: work_out(term, calendar, book, case, source.date),
-    from_earliest: source.limits.earliest.map(date => work_out(term, calendar, book, case, date)),
-    from_latest: source.limits.latest.map(date => work_out(term, calendar, book, case, date)),
+  working = work_out(term, calendar, book, case, source.date)
+  starts = if working is :needs_delivery(_) {
+    Limits { earliest: source.date, latest: source.date }
+  } else {
+    source.limits
   }
+
+  Side {
+    working,
+    from_earliest: starts.earliest.map(
+      date => limit_for(:earlier, term, calendar, book, case, date)
+    ),
+    from_latest: starts.latest.map(date => limit_for(:later, term, calendar, book, case, date)),
+    missing_method: case.missing_method(term),
+  }
+}
+
+// Works a term out from `start`, for the earlier or the later of its limits.
+fn limit_for(
+  which: Choice,
+  term: Term,
+  calendar: Calendar,
+  book: Rulebook,
+  case: Case,
+  start: Date,
+) -> Working {
+  proved require case.fits(book)
+
+  working = work_out(term, calendar, book, case, start)
+  if working is :needs_delivery(_) and term is :count(Count { period, direction, .. }) {
+    speed = speed_for(which, direction)
+    if methods.count_by(speed, book.deliveries, calendar, start, period, direction) is some(found) {
+      return :counted(found)
+    }
+  }
+
+  working
+}
+
+table speed_for(which: Choice, direction: Direction) -> Speed {
+  :earlier | :forward  => :quickest
+  :later   | :forward  => :slowest
+  :earlier | :backward => :slowest
+  :later   | :backward => :quickest
 }
 
 // `source` is the date of what the term depends on, or one of its limits.

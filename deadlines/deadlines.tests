@@ -65,6 +65,18 @@ test "a delivery method isn't guessed" {
   expect schedule.workings("answer") == [:needs_delivery("served")]
 }
 
+test "a caller reads the counting of each limit, and the method that it supposes" {
+  schedule = derive(court(), book(), case_of([("served", "2027-02-01")], method: none))
+  answer = schedule.deadlines.first_where(each => each.rule.name == "answer") else panic("a rule")
+  side = answer.sides[0]
+  some(:counted(counting)) = each(side.from_earliest, side.from_latest) else panic("it's counted")
+  expect side.missing_method == "served" and counting.method() == "mail"
+  expect counting.start == date("2027-02-01")
+  expect counting.steps.map(step => "{step.move.to}") == ["2027-02-11", "2027-02-14", "2027-02-16"]
+  expect schedule.limits["answer"] == Limits { earliest: counting.end, latest: counting.end }
+  expect schedule.dates.keys() == ["served"]
+}
+
 test "next year's holidays aren't guessed" {
   schedule = derive(court(), book(), case_of([("served", "2027-12-20")]))
   expect schedule.workings("answer") == [:outside_calendar]

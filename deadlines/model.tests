@@ -64,7 +64,8 @@ type Act = extend(Small, Kind) | set(Day) | vacate
 data Edit { target: Small, granted: Small, act: Act }
 type Edits = List<Edit> where it.size <= 6
 
-// With no `weekend`, the calendar has no "closed" line.
+// With no `weekend`, the calendar has no "closed" line. The firm has the case's `method`, and every
+// other that isn't `dropped`.
 data World {
   season: Season,
   weekend: Weekend?,
@@ -74,7 +75,15 @@ data World {
   shapes: Shapes,
   links: Links = [],
   edits: Edits = [],
+  dropped: List<Method> = [],
 }
+
+fn World.methods(self) -> List<Method> {
+  Method.all.filter(method => method == @method or not @dropped.has(method))
+}
+
+// What's taken to be true of the days outside the calendar.
+type Outside = unknown | open | closed
 
 fn Leg.size(self) -> Int {
   if @kind is :months { @amount % 3 } else { @amount }
@@ -118,8 +127,15 @@ fn Season.written(self, day: Int) -> Text {
   "{year}-{number.zero_pad(2)}-{rest.zero_pad(2)}"
 }
 
-fn World.is_open(self, day: Int) -> Bool? {
-  if day < first_day or day > last_day { return none }
+fn World.is_open(self, day: Int, outside: Outside = :unknown) -> Bool? {
+  if day < first_day or day > last_day {
+    return match outside {
+      :unknown => none
+      :open => true
+      :closed => day < first_day - 10 or day > last_day + 10  // So that every count ends.
+    }
+  }
+
   weekday = @season.weekday(day)
   is_weekend = if @weekend is some(closed) {
     closed.any(each => each == weekday)
@@ -131,36 +147,53 @@ fn World.is_open(self, day: Int) -> Bool? {
 }
 
 // Each of these adds the days that it passes over to `skipped`.
-fn World.rolled(self, day: Int, sign: Int, edit skipped: List<Int>) -> Int? {
-  if try @is_open(day) { return day }
+fn World.rolled(self, day: Int, sign: Int, outside: Outside, edit skipped: List<Int>) -> Int? {
+  if try @is_open(day, outside) { return day }
   skipped.push(day)
-  @rolled(day + sign, sign, edit skipped)
+  @rolled(day + sign, sign, outside, edit skipped)
 }
 
-fn World.court_days(self, day: Int, amount: Int, sign: Int, edit skipped: List<Int>) -> Int? {
+fn World.court_days(
+  self,
+  day: Int,
+  amount: Int,
+  sign: Int,
+  outside: Outside,
+  edit skipped: List<Int>,
+) -> Int? {
   var reached = day
-  for _ in 0..amount { reached = try @rolled(reached + sign, sign, edit skipped) }
+  for _ in 0..amount {
+    reached = try @rolled(reached + sign, sign, outside, edit skipped)
+  }
+
   reached
 }
 
-fn World.leg_day(self, leg: Leg, known: [Int?], edit skipped: List<Int>) -> Int? {
+fn World.leg_day(
+  self,
+  leg: Leg,
+  known: [Int?],
+  method: Method?,
+  outside: Outside,
+  edit skipped: List<Int>,
+) -> Int? {
   (start, sign) = (try known[leg.source % known.size], if leg.is_forward { 1 } else { -1 })
   if leg.is_just_a_name(known.size) { return start }
   bare = match leg.kind {
     :days => start + sign * leg.size()
-    :court => try @court_days(start, leg.size(), sign, edit skipped)
+    :court => try @court_days(start, leg.size(), sign, outside, edit skipped)
     :months => @season.months_later(start, sign * leg.size())
   }
 
-  extended = match if leg.adds_delivery { try @method } else { Method.hand } {
+  extended = match if leg.adds_delivery { try method } else { Method.hand } {
     :hand => bare
     :mail => bare + sign * 5
-    :courier => try @court_days(bare, 2, sign, edit skipped)
-    :federal => (try @rolled(bare, sign, edit skipped)) + sign * 3
+    :courier => try @court_days(bare, 2, sign, outside, edit skipped)
+    :federal => (try @rolled(bare, sign, outside, edit skipped)) + sign * 3
     :abroad => @season.months_later(bare, sign)
   }
 
-  @rolled(extended, sign, edit skipped)
+  @rolled(extended, sign, outside, edit skipped)
 }
 
 // Each list has an item for every name so far. A name that has a date has it as both limits.
@@ -179,8 +212,12 @@ data Outcome {
 
 fn World.leg_outcome(self, leg: Leg, known: Known) -> Outcome {
   var skipped = List<Int>()
-  if @leg_day(leg, known.days, edit skipped) is some(day) {
+  if @leg_day(leg, known.days, @method, :unknown, edit skipped) is some(day) {
     return Outcome { day, earliest: day, latest: day, notes: skipped.map(each => @skip_note(each)) }
+  }
+
+  if leg.adds_delivery and @method is none and not leg.is_just_a_name(known.days.size) {
+    return @waiting_outcome(leg, known)
   }
 
   source = leg.source % known.days.size
@@ -191,20 +228,67 @@ fn World.leg_outcome(self, leg: Leg, known: Known) -> Outcome {
     return Outcome { day: none, earliest, latest, notes }
   }
 
-  is_outside = not leg.adds_delivery or @method is not none
-  reason: Text = if is_outside {
-    "OUTSIDE THE CALENDAR, which only covers {@season.written(first_day)} to "
-      + @season.written(last_day)
-  } else {
-    "waiting for the delivery method of n0"
+  reason = "OUTSIDE THE CALENDAR, which only covers {@season.written(first_day)} to "
+    + @season.written(last_day)
+  Outcome { day: none, earliest: none, latest: none, notes: [reason], is_outside: true }
+}
+
+// The leg is waiting for a delivery method, and perhaps for its source too.
+fn World.waiting_outcome(self, leg: Leg, known: Known) -> Outcome {
+  var counts = List<Text>(), notes = List<Text>()
+  earliest = @method_limit(leg, known, true, edit counts)
+  latest = @method_limit(leg, known, false, edit counts)
+  source = leg.source % known.days.size
+  if known.days[source] is none { notes.push("waiting for the date of n{source}") }
+  if notes.is_empty() or not counts.is_empty() {
+    notes.push("waiting for the delivery method of n0")
   }
 
-  Outcome { day: none, earliest: none, latest: none, notes: [reason], is_outside }
+  Outcome { day: none, earliest, latest, notes: notes + counts }
+}
+
+// The earliest or the latest day that any method gives. The calendar can tell it if that's the same
+// whatever the days outside it are, and some method gets there without them.
+fn World.method_limit(
+  self,
+  leg: Leg,
+  known: Known,
+  is_earliest: Bool,
+  edit notes: List<Text>,
+) -> Int? {
+  (starts, kind) = if is_earliest {
+    (known.earliest, "no earlier than")
+  } else {
+    (known.latest, "no later than")
+  }
+
+  day = try @extreme(leg, starts, is_earliest, :open)
+  if @extreme(leg, starts, is_earliest, :closed) != day { return none }
+  source = leg.source % starts.size
+  for method in @methods() {
+    var skipped = List<Int>()
+    if @leg_day(leg, starts, method, :unknown, edit skipped) != day { continue }
+    notes.push("limit: this count is {kind} {@season.shown(day)}, supposing n0 is by {method.name}")
+    if known.days[source] is none {
+      notes.push("counted from a limit: n{source} is {kind} {@season.shown(try starts[source])}")
+    }
+
+    notes.append(skipped.map(each => @skip_note(each)))
+    return day
+  }
+
+  none
+}
+
+fn World.extreme(self, leg: Leg, starts: [Int?], is_earliest: Bool, outside: Outside) -> Int? {
+  var skipped = List<Int>()
+  days = @methods().filter_map(method => @leg_day(leg, starts, method, outside, edit skipped))
+  if is_earliest { days.min() } else { days.max() }
 }
 
 fn World.leg_limit(self, leg: Leg, limits: [Int?], kind: Str, edit notes: List<Text>) -> Int? {
   var skipped = List<Int>()
-  day = try @leg_day(leg, limits, edit skipped)
+  day = try @leg_day(leg, limits, @method, :unknown, edit skipped)
   source = leg.source % limits.size
   mark = if leg.is_just_a_name(limits.size) { "limit" } else { "counted from a limit" }
   notes.push("{mark}: n{source} is {kind} {@season.shown(try limits[source])}")
@@ -382,7 +466,7 @@ fn Leg.words(self, known: Int) -> Text {
 // The rules are written last to first, so that the library has to sort them.
 fn World.rules_text(self) -> Text {
   var text = "event n0\nevent n1\n"
-  for method in Method.all { text.add("delivery {method.name} adds {method.words}\n") }
+  for method in @methods() { text.add("delivery {method.name} adds {method.words}\n") }
   for at, shape in reverse @shapes {
     known = at + 2
     formula = match shape {
@@ -518,6 +602,30 @@ test "every kind of count, from every day, agrees with the model" {
   }
 }
 
+test "a count that's waiting for a method agrees with the model, for any firm and from any day" {
+  set_time_limit(120s)
+  (bits, is_forward) = (each(0..32), each(true, false))
+  leg = Leg { amount: 0, kind: :days, is_forward, source: 0, adds_delivery: true }
+  shapes: Shapes = [
+    :one(leg),
+    :one(Leg { ..leg, kind: :court }),
+    :one(Leg { ..leg, amount: 2, kind: :court }),
+    :one(Leg { ..leg, amount: 1, kind: :months }),
+    :one(Leg { ..leg, amount: 1, is_forward: not is_forward, source: 2 }),
+  ]
+  for day in 125..=235 {
+    _ = check(World {
+      season: :summer,
+      weekend: none,
+      holidays: [130, 151, 169, 186, 187, 230],
+      events: [day, none],
+      method: none,
+      shapes,
+      dropped: Method.all.filter(method => (bits >> Int(method)) % 2 == 1),
+    })
+  }
+}
+
 test "each set of closed weekdays agrees with the model, through a chain with bare terms" {
   set_time_limit(120s)
   bits = each(0..128)
@@ -600,11 +708,12 @@ test "two orders in a row agree with the model, between any dates, limits and un
 }
 
 test "once the rest is entered, a date keeps to the limit that the report gave" (
-  world: World,
+  drawn: World,
   first: Day,
   second: Day,
   method: Method,
 ) {
+  world = World { ..drawn, dropped: drawn.dropped.filter(other => other != method) }
   full = World {
     ..world,
     events: [world.events[0] else first, world.events[1] else second],

@@ -8,8 +8,9 @@ must terminate
 import time { Date }
 import ./calendar { Calendar, ClosedDay, weekday_of }
 import ./change { Change }
-import ./counting { Step }
+import ./counting { Counting, Step }
 import ./deadlines { Deadline, Outcome, Schedule, Side, Working }
+import ./limit { Limits }
 import ./rulebook { Term }
 import ./sequence { Conflict, Dated }
 import ./step { Direction, Period }
@@ -128,27 +129,56 @@ fn side_lines(side: Side, source: Str, calendar: Calendar) -> List<Text> {
       written
     }
     :copied(date) => ["{day_text(date)}  {source}"]
+    :needs_date(name) if side.missing_method is some(event) and side.limits() != Limits {} =>
+      ["waiting for the date of {name}"] + missing_method_lines(side, event, name)
     :needs_date(name) => ["waiting for the date of {name}"]
       + limit_lines(side.from_earliest, name, "is no earlier than")
       + limit_lines(side.from_latest, name, "is no later than")
-    :needs_delivery(event) => ["waiting for the delivery method of {event}"]
+    :needs_delivery(event) => missing_method_lines(side, event, source)
     :outside_calendar => [
       "OUTSIDE THE CALENDAR, which only covers {calendar.first} to {calendar.last}",
     ]
   }
 }
 
+// Each limit is said to be the count's, since the deadline that's being shown may not keep to it.
+fn missing_method_lines(side: Side, event: Str, source: Str) -> List<Text> {
+  var written: List<Text> = ["waiting for the delivery method of {event}"]
+  for (working, kind) in [
+    (side.from_earliest, "no earlier than"),
+    (side.from_latest, "no later than"),
+  ] {
+    some(:counted(counting)) = working else continue
+    method = counting.method() else continue
+    (start, end) = (day_text(counting.start), day_text(counting.end))
+    written.push("limit: this count is {kind} {end}, supposing {event} is by {method}")
+    written.push(
+      if side.working is :needs_date(_) {
+        "  counted from a limit: {source} is {kind} {start}"
+      } else {
+        "  {start}  {source}"
+      }
+    )
+
+    written.append(indented_steps(counting))
+  }
+
+  written
+}
+
 // The limit is said to be its source's, since the deadline that's being shown may not keep to it.
 fn limit_lines(working: Working?, source: Str, relation: Str) -> List<Text> {
   match working {
-    some(:counted(counting)) => {
-      steps = counting.steps.flat_map(step => step_lines(step, counting.direction))
-      ["counted from a limit: {source} {relation} {day_text(counting.start)}"]
-        + steps.map(line => "  {line}")
-    }
+    some(:counted(counting)) => [
+      "counted from a limit: {source} {relation} {day_text(counting.start)}",
+    ] + indented_steps(counting)
     some(:copied(date)) => ["limit: {source} {relation} {day_text(date)}"]
     some(:needs_date(_) | :needs_delivery(_) | :outside_calendar) | none => []
   }
+}
+
+fn indented_steps(counting: Counting) -> List<Text> {
+  counting.steps.flat_map(step => step_lines(step, counting.direction)).map(line => "  {line}")
 }
 
 fn step_lines(step: Step, direction: Direction) -> List<Text> {

@@ -65,9 +65,17 @@ test "unknown deadlines come last, and say what they're waiting for" {
         Mon 2027-02-01  served
         Tue 2027-02-02  1 calendar day later
 
-    a: unknown
+    a: unknown, but no earlier than Tue 2027-02-02 and no later than Fri 2027-02-05
       1 calendar day after served plus delivery of served
         waiting for the delivery method of served
+        limit: this count is no earlier than Tue 2027-02-02, supposing served is by hand
+          Mon 2027-02-01  served
+          Tue 2027-02-02  1 calendar day later
+          Tue 2027-02-02  nothing added for hand
+        limit: this count is no later than Fri 2027-02-05, supposing served is by mail
+          Mon 2027-02-01  served
+          Tue 2027-02-02  1 calendar day later
+          Fri 2027-02-05  3 calendar days later for mail
 
     c: unknown, but no later than Tue 2027-02-02
       the earlier of b
@@ -119,6 +127,40 @@ test "a count from each limit is shown as one, and limits that meet don't make a
             skip Sun 2027-02-14: closed on Sundays
             skip Mon 2027-02-15: Presidents' Day
           Tue 2027-02-16  rolled later to an open day
+    """
+}
+
+test "a count that lacks its date and its method supposes a method for each limit of that date" {
+  rules = """
+    deadline a = 0 days after served plus delivery
+    deadline b = 1 day before a plus delivery of notice
+    """
+  expect report(rules, "served 2027-02-15").cut_text("\n\n").1 == """
+    b: unknown, but no earlier than Tue 2027-02-09 and no later than Thu 2027-02-18
+      1 calendar day before a plus delivery of notice
+        waiting for the date of a
+        waiting for the delivery method of notice
+        limit: this count is no earlier than Tue 2027-02-09, supposing notice is by mail
+          counted from a limit: a is no earlier than Tue 2027-02-16
+          Mon 2027-02-15  1 calendar day earlier
+            skip Mon 2027-02-15: Presidents' Day
+            skip Sun 2027-02-14: closed on Sundays
+            skip Sat 2027-02-13: closed on Saturdays
+          Fri 2027-02-12  rolled earlier to an open day
+          Tue 2027-02-09  3 calendar days earlier for mail
+        limit: this count is no later than Thu 2027-02-18, supposing notice is by hand
+          counted from a limit: a is no later than Fri 2027-02-19
+          Thu 2027-02-18  1 calendar day earlier
+          Thu 2027-02-18  nothing added for hand
+    """
+}
+
+test "a count that lacks its method and gives no limit just says what it's waiting for" {
+  (case, wanted) = each(("served 2027-12-31", "delivery method"), ("", "date"))
+  expect report("deadline a = 1 day after served plus delivery", case) == """
+    a: unknown
+      1 calendar day after served plus delivery of served
+        waiting for the {wanted} of served
     """
 }
 

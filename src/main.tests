@@ -147,7 +147,7 @@ test "limits pass down a chain, and a count that can't give one isn't a failure"
       "audit: unknown",
       "discovery: unknown, but no later than Wed 2027-03-31",
       "experts: unknown, but no later than Wed 2027-03-31",
-      "mailed: unknown",
+      "mailed: unknown, but no later than Tue 2027-03-16",
       "opens: unknown, but no earlier than Wed 2027-03-31",
       "reminder: unknown, but no later than Tue 2027-03-16",
       "reply: unknown, but no earlier than Mon 2027-04-12",
