@@ -406,3 +406,117 @@ test "a date that was set to a closed day is accepted once it's replaced" with s
     expect_lines(result, ["answer: Fri 2027-02-19 {answer_was}"])
   })
 }
+
+const three_methods = """
+  delivery courier adds 2 calendar days
+  delivery mail adds 5 calendar days
+  delivery hand adds nothing
+  """
+
+const waiting_rules = """
+  event served
+  event notice
+  event hearing
+  deadline answer = 21 days after served plus delivery
+  deadline reply = 14 days after answer
+  deadline objection = 10 days after answer plus delivery of notice
+  deadline motion = 16 court days before hearing plus delivery of notice
+  order answer before hearing
+
+  """
+
+const no_methods_given = "served 2027-01-19\nhearing 2027-06-07\n"
+
+fn with_waiting(case: Str, methods: Str = three_methods, check: fn(CommandResult)) {
+  with_files(rules: waiting_rules + methods, case: case, scene: () => check(run_command(arguments)))
+}
+
+fn between(name: Str, earliest: Str, latest: Str) -> Text {
+  "{name}: unknown, but no earlier than {earliest} and no later than {latest}"
+}
+
+test "a count that's waiting for a method has limits, which pass down the chain" with scenarios {
+  with_waiting(no_methods_given, check: result => expect_lines(result, [
+    between("answer", "Tue 2027-02-09", "Tue 2027-02-16"),
+    "    waiting for the delivery method of served",
+    "    limit: this count is no earlier than Tue 2027-02-09, supposing served is by hand",
+    "    limit: this count is no later than Tue 2027-02-16, supposing served is by mail",
+    "        skip Mon 2027-02-15: Presidents' Day",
+    between("reply", "Tue 2027-02-23", "Tue 2027-03-02"),
+    between("objection", "Fri 2027-02-19", "Wed 2027-03-03"),
+  ]))
+}
+
+test "counting backward, the slowest method gives the earlier limit" with scenarios {
+  with_waiting(no_methods_given, check: result => expect_lines(result, [
+    between("motion", "Fri 2027-05-07", "Thu 2027-05-13"),
+    "    limit: this count is no earlier than Fri 2027-05-07, supposing notice is by mail",
+    "    limit: this count is no later than Thu 2027-05-13, supposing notice is by hand",
+  ]))
+}
+
+test "entering one of two methods gives some dates, and narrows the other limits" with scenarios {
+  with_waiting(no_methods_given + "notice by mail", check: result => expect_lines(result, [
+    "motion: Fri 2027-05-07",
+    between("objection", "Wed 2027-02-24", "Wed 2027-03-03"),
+  ]))
+}
+
+test "a count from a deadline's date may still be waiting for a method" with scenarios {
+  with_waiting("served 2027-01-19 by courier\nhearing 2027-06-07", check: result => {
+    objection = between("objection", "Mon 2027-02-22", "Fri 2027-02-26")
+    expect_lines(result, ["answer: Thu 2027-02-11", objection])
+  })
+}
+
+test "limits that suppose a method are extended" with scenarios {
+  with_waiting(no_methods_given + "answer extended 11 days on 2027-02-05", check: result => {
+    expect_lines(result, [
+      between("answer", "Mon 2027-02-22", "Mon 2027-03-01"),
+      between("reply", "Mon 2027-03-08", "Mon 2027-03-15"),
+    ])
+  })
+}
+
+test "limits that suppose a method are vacated" with scenarios {
+  with_waiting(no_methods_given + "answer vacated on 2027-02-05", check: result => {
+    expect_lines(result, ["answer: vacated", "reply: unknown", "objection: unknown"])
+  })
+}
+
+test "an order that no method could keep is flagged" with scenarios {
+  with_waiting("served 2027-01-19\nhearing 2027-02-09", check: result => {
+    flag = "IMPOSSIBLE: answer (limit: no earlier than Tue 2027-02-09) has to be before "
+      + "hearing (Tue 2027-02-09)"
+    expect_lines(result, [flag], exit_code: 1)
+  })
+}
+
+test "an order that the quickest method could keep isn't flagged" with scenarios {
+  with_waiting("served 2027-01-19\nhearing 2027-02-10", check: result => {
+    expect result.exit_code == 0 and not result.stdout.contains("IMPOSSIBLE")
+  })
+}
+
+test "a firm's only method gives limits, and still no date" with scenarios {
+  with_waiting(no_methods_given, "delivery mail adds 5 calendar days", result => {
+    expect_lines(result, [between("answer", "Tue 2027-02-16", "Tue 2027-02-16")])
+  })
+}
+
+test "there are no limits if the firm has no methods, or the calendar is too short" with scenarios {
+  (case, methods): (Str, Str) = each((no_methods_given, ""), ("served 2027-12-20", three_methods))
+  with_waiting(case, methods, result => {
+    expect headings(result)
+      == ["answer: unknown", "motion: unknown", "objection: unknown", "reply: unknown"]
+    expect result.exit_code == 0 and not result.stdout.contains("OUTSIDE")
+  })
+}
+
+test "a calendar that's too short for one method still gives the other limit" with scenarios {
+  (case, heading) = each(
+    ("served 2027-12-07", "answer: unknown, but no earlier than Tue 2027-12-28"),
+    ("served 2026-12-08", "answer: unknown, but no later than Mon 2027-01-04"),
+  )
+  with_waiting(case, check: result => expect_lines(result, [heading]))
+}
