@@ -67,3 +67,22 @@ printf 'event d0\ndeadline d1 = 1 court day after d0\n' > rules
 "$PROGRAM" --calendar calendar --rules rules changed > out
 test "$(head -n 1 out)" = 'd1: Mon 2410-04-26 (by the rules alone: Tue 2027-01-05)'
 test "$(grep -c '^  replaced: ' out)" = 100000
+
+# The chain again, with every count waiting for a method that may add a court day.
+{
+  printf 'event d0\ndelivery overnight adds 1 court day\ndelivery hand adds nothing\n'
+  sed 's/$/ plus delivery of d0/' chain
+} > rules
+"$PROGRAM" --calendar calendar --rules rules case > out
+test "$(grep -c '^    limit: .*, supposing d0 is by hand$' out)" = 100000
+grep -qx 'd100000: unknown, but no earlier than Mon 2410-04-26 and no later than Mon 2793-08-16' out
+
+# 200,000 methods for one count, most of which end before the calendar begins.
+printf 'covers 2027-01-01 to 2027-12-31\n' > one_year
+printf 'd0 1479-06-06\n' > long_ago
+{
+  printf 'event d0\ndeadline d1 = 0 days after d0 plus delivery\n'
+  awk 'BEGIN { for (i = 1; i <= 200000; i++) print "delivery m" i " adds " i " days" }'
+} > rules
+"$PROGRAM" --calendar one_year --rules rules long_ago > out
+test "$(head -n 1 out)" = 'd1: unknown, but no later than Mon 2027-01-04'
