@@ -18,6 +18,12 @@ pub data Counting { start: Date, direction: Direction, steps: List<Step>, end: D
 
 // The delivery method that it was counted with, if it adds days for one.
 pub fn Counting.method(self) -> Text? {
+  claim every period: Period {
+    every delivery: Delivery? {
+      if @follows(period, delivery) { result == delivery?.method }
+    }
+  }
+
   for step in @steps {
     if step.action is :delivery(delivery) { return delivery.method }
   }

@@ -43,6 +43,12 @@ pub fn Case.changes_to(self, name: Str) -> List<Change> {
 
 // The event whose delivery method the term needs, if the case doesn't give it.
 fn Case.missing_method(self, term: Term) -> Text? {
+  // The claims of `derive` rely on this function, so it has its own.
+  claim every event: Text {
+    (result == event)
+      == (term is :count(count) and count.delivery_of == event and not @methods.has(event))
+  }
+
   :count(Count { delivery_of: some(event), .. }) = term else return none
   if @methods.has(event) { none } else { event }
 }
@@ -541,6 +547,8 @@ fn limit_for(
 ) -> Working {
   proved require case.fits(book)
 
+  claim result.explains_limit(which, term, calendar, book, case, start)
+
   working = work_out(term, calendar, book, case, start)
   if working is :needs_delivery(_) and term is :count(Count { period, direction, .. }) {
     speed = speed_for(which, direction)
@@ -824,7 +832,8 @@ spec fn is_chosen_from_either(chosen: Date?, choice: Choice, first: Date?, secon
   is_chosen(chosen, choice, first, second)
 }
 
-// The term is worked out from its source's date, and from each limit that its source has.
+// The term is worked out from its source's date, and from each limit that its source has. While
+// it's waiting for a method it has no date, and its source's date stands for both limits.
 spec fn Side.follows_term(
   self,
   term: Term,
@@ -833,15 +842,43 @@ spec fn Side.follows_term(
   case: Case,
   source: Standing,
 ) -> Bool {
+  starts = starts_of_limits(term, case, source)
   @working.explains(term, calendar, book, case, source.date)
-    and (@from_earliest is none) == (source.limits.earliest is none)
-    and (@from_latest is none) == (source.limits.latest is none)
-    and (if @from_earliest is some(working) {
-      working.explains(term, calendar, book, case, source.limits.earliest)
+    and @missing_method == case.missing_method(term)
+    and (@missing_method is none or @working.date() is none)
+    and (@from_earliest is none) == (starts.earliest is none)
+    and (@from_latest is none) == (starts.latest is none)
+    and (if @from_earliest is some(working) and starts.earliest is some(start) {
+      working.explains_limit(:earlier, term, calendar, book, case, start)
     })
-    and if @from_latest is some(working) {
-      working.explains(term, calendar, book, case, source.limits.latest)
+    and if @from_latest is some(working) and starts.latest is some(start) {
+      working.explains_limit(:later, term, calendar, book, case, start)
     }
+}
+
+spec fn starts_of_limits(term: Term, case: Case, source: Standing) -> Limits {
+  if source.date is none or case.missing_method(term) is none { return source.limits }
+  Limits { earliest: source.date, latest: source.date }
+}
+
+// A method is supposed just if the case gives none. `count_by` claims what it finds.
+spec fn Working.explains_limit(
+  self,
+  which: Choice,
+  term: Term,
+  calendar: Calendar,
+  book: Rulebook,
+  case: Case,
+  start: Date,
+) -> Bool {
+  opaque
+  (:count(count), some(event)) =
+    (term, case.missing_method(term)) else return @explains(term, calendar, book, case, start)
+  speed = speed_for(which, count.direction)
+  match methods.count_by(speed, book.deliveries, calendar, start, count.period, count.direction) {
+    some(found) => self is :counted(counting) and counting == found
+    none => self is :needs_delivery(name) and name == event
+  }
 }
 
 // A count is only said to leave the calendar if there's no right way to count it within it.

@@ -1,9 +1,11 @@
 // Counts by the quickest or the slowest of a firm's delivery methods.
 
+part lemmas/methods
+
 import time { Date }
 import ./calendar { Calendar }
 import ./counting { Counting, Delivery, count }
-import ./step { Direction, Period, advance, roll }
+import ./step { Direction, Move, Period, advance, distance, is_roll, open_days, roll, spans }
 
 // The quickest count ends nearest to its start, whichever way it goes.
 pub type Speed = quickest | slowest
@@ -18,29 +20,73 @@ pub fn count_by(
   period: Period,
   direction: Direction,
 ) -> Counting? {
+  // It's a right count by one of the methods, so it's no looser than it has to be.
+  claim if result is some(limit) {
+    any _, delivery in deliveries { limit.is_right(calendar, start, period, direction, delivery) }
+  }
+
+  // No method passes it, even one that can't be counted until the calendar is longer.
+  claim if result is some(limit) {
+    every _, delivery in deliveries {
+      speed.is_limit(limit.end, calendar, start, period, direction, delivery)
+    }
+  }
+
+  // It's given if there's a method, and all of them can be counted within the calendar. One is
+  // enough for the quickest, unless the count starts before it gets to the calendar.
+  claim if any _, delivery in deliveries {
+    can_count(calendar, start, period, direction, delivery)
+  } {
+    result is not none or any _, delivery in deliveries {
+      not can_count(calendar, start, period, direction, delivery)
+        and (speed is :slowest or days_short(calendar, start, direction) > 0)
+    }
+  }
+
   var best: Counting? = none, uncounted = List<Delivery>()
   for _, delivery in deliveries {
+    invariant every method, tried in deliveries {
+      _rest.has(method)
+        or uncounted.has(tried)
+        or (best is some(known)
+          and speed.is_limit(known.end, calendar, start, period, direction, tried))
+    }
+
+    invariant every left in uncounted {
+      count(calendar, start, period, direction, left) returns _
+        and not can_count(calendar, start, period, direction, left)
+        and any _, listed in deliveries { listed == left }
+    }
+
     counting = count(calendar, start, period, direction, delivery) else {
       uncounted.push(delivery)
       continue
     }
 
+    proof count_is_a_limit(speed, calendar, start, period, direction, delivery, counting)
     if best is not some(known) or speed.passes(counting.end, known.end, direction) {
       best = counting
     }
   }
 
   limit = try best
-  for delivery in uncounted {
-    may_pass = match speed.reach(calendar, start, period, direction, delivery) {
-      some(date) => speed.passes(date, limit.end, direction)
-      none => speed is :slowest
+  for at, delivery in uncounted {
+    invariant every done in 0..at {
+      speed.is_limit(limit.end, calendar, start, period, direction, uncounted[done])
     }
 
-    if may_pass { return none }
+    reach = speed.reach(calendar, start, period, direction, delivery)
+    proof quickest_runs_off(calendar, start, period, direction, delivery)
+    if speed.may_pass(reach, limit.end, direction) { return none }
+    proof reach_gives_a_limit(speed, limit.end, calendar, start, period, direction, delivery)
   }
 
   limit
+}
+
+fn Speed.may_pass(self, reach: Date?, limit: Date, direction: Direction) -> Bool {
+  date = reach else return self is :slowest
+  @passes(date, limit, direction)
 }
 
 // A count that ends on `date` is quicker, or slower, than one that ends on `limit`.
@@ -91,8 +137,66 @@ fn Speed.advanced(
 
 // How far a count from this date has to go to reach the calendar. It's 0 or less if it already has.
 fn days_short(calendar: Calendar, from: Date, direction: Direction) -> Int {
+  // A claim of `count_by` relies on this function, so it has its own.
+  claim (result > 0)
+    == if direction is :forward { from < calendar.first } else { from > calendar.last }
+
   match direction {
     :forward => Int(calendar.first.day_number()) - from.day_number()
     :backward => Int(from.day_number()) - calendar.last.day_number()
   }
+}
+
+// The date is no nearer than the quickest limit, or no further than the slowest.
+pub spec fn Speed.allows(self, limit: Date, date: Date, direction: Direction) -> Bool {
+  match self {
+    :quickest => distance(limit, date, direction) >= 0
+    :slowest => distance(limit, date, direction) <= 0
+  }
+}
+
+// A count by this method keeps to the limit in any calendar that extends this one, if its own start
+// keeps to `start`.
+pub spec fn Speed.is_limit(
+  self,
+  limit: Date,
+  calendar: Calendar,
+  start: Date,
+  period: Period,
+  direction: Direction,
+  delivery: Delivery,
+) -> Bool {
+  every longer: Calendar {
+    every other: Counting {
+      if longer.extends(calendar)
+          and @allows(start, other.start, direction)
+          and is_count(other, longer, period, direction, delivery) {
+        @allows(limit, other.end, direction)
+      }
+    }
+  }
+}
+
+spec fn can_count(
+  calendar: Calendar,
+  start: Date,
+  period: Period,
+  direction: Direction,
+  delivery: Delivery,
+) -> Bool {
+  opaque
+  any counting: Counting {
+    counting.is_right(calendar, start, period, direction, delivery)
+  }
+}
+
+pub spec fn is_count(
+  counting: Counting,
+  calendar: Calendar,
+  period: Period,
+  direction: Direction,
+  delivery: Delivery,
+) -> Bool {
+  opaque
+  counting.is_right(calendar, counting.start, period, direction, delivery)
 }

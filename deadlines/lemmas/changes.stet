@@ -115,12 +115,40 @@ proof fn side_stays(
   claim before.standing() == after.standing()
 
   working_stays(term, source.date, calendar, book, case, before.working, other, after.working)
-  if before.from_earliest is some(one) and after.from_earliest is some(two) {
-    working_stays(term, source.limits.earliest, calendar, book, case, one, other, two)
+  prove case.missing_method(term) == other.missing_method(term)
+  starts = starts_of_limits(term, case, source)
+  if before.from_earliest is some(one)
+      and after.from_earliest is some(two)
+      and starts.earliest is some(start) {
+    limit_stays(:earlier, term, start, calendar, book, case, one, other, two)
   }
 
-  if before.from_latest is some(one) and after.from_latest is some(two) {
-    working_stays(term, source.limits.latest, calendar, book, case, one, other, two)
+  if before.from_latest is some(one)
+      and after.from_latest is some(two)
+      and starts.latest is some(start) {
+    limit_stays(:later, term, start, calendar, book, case, one, other, two)
+  }
+}
+
+proof fn limit_stays(
+  which: Choice,
+  term: Term,
+  start: Date,
+  calendar: Calendar,
+  book: Rulebook,
+  case: Case,
+  before: Working,
+  other: Case,
+  after: Working,
+) {
+  require other.has_same_entries(case)
+  require before.explains_limit(which, term, calendar, book, case, start)
+  require after.explains_limit(which, term, calendar, book, other, start)
+
+  claim before.date() == after.date()
+
+  if case.missing_method(term) is none {
+    working_stays(term, start, calendar, book, case, before, other, after)
   }
 }
 

@@ -129,7 +129,7 @@ proof fn all_are_kept(
   fuller: Case,
   later: Schedule,
 ) {
-  require longer.extends(calendar) and fuller.extends(case)
+  require longer.extends(calendar) and fuller.extends(case) and fuller.fits(book)
   require every name: Text { fuller.changes.get(name) == case.changes.get(name) }
   require now.is_derived(calendar, book, case) and later.is_derived(longer, book, fuller)
   require 0 <= done <= book.rules.size
@@ -168,6 +168,7 @@ proof fn rule_is_kept(
   after: Deadline,
 ) {
   require longer.extends(calendar) and fuller.extends(case) and before.rule == after.rule
+  require fuller.fits(book)
   require before.follows_rule(calendar, book, case, now.dates, now.limits)
   require after.follows_rule(longer, book, fuller, later.dates, later.limits)
   require every term in before.rule.formula.terms() { now.name_is_kept_by(later, term.source()) }
@@ -205,6 +206,7 @@ proof fn changes_are_kept(
   after: Deadline,
 ) {
   require longer.extends(calendar) and fuller.extends(case) and before.rule == after.rule
+  require fuller.fits(book)
   require before.follows_changes(calendar, book, case)
     and after.follows_changes(longer, book, fuller)
   require before.standing_by_rule().is_kept_by(after.standing_by_rule().date)
@@ -252,7 +254,7 @@ proof fn side_is_kept(
   after: Side,
 ) {
   require longer.extends(calendar) and fuller.extends(case) and source.is_kept_by(final.date)
-  require source.date is none or source.limits == Limits {}
+  require fuller.fits(book) and (source.date is none or source.limits == Limits {})
   require before.follows_term(term, calendar, book, case, source)
   require after.follows_term(term, longer, book, fuller, final)
 
@@ -261,18 +263,57 @@ proof fn side_is_kept(
   working_is_kept(
     term, book, calendar, case, source.date, before.working, longer, fuller, after.working,
   )
-  if before.from_earliest is some(carried) {
-    workings_keep_order(
-      term, book, calendar, case, source.limits.earliest, carried, longer, fuller, final.date,
+  starts = starts_of_limits(term, case, source)
+  if before.from_earliest is some(carried) and starts.earliest is some(from) {
+    limit_is_kept(
+      :earlier, term, book, calendar, case, from, carried, longer, fuller, final.date,
       after.working,
     )
   }
 
-  if before.from_latest is some(carried) {
-    workings_keep_order(
-      term, book, calendar, case, source.limits.latest, carried, longer, fuller, final.date,
-      after.working,
+  if before.from_latest is some(carried) and starts.latest is some(from) {
+    limit_is_kept(
+      :later, term, book, calendar, case, from, carried, longer, fuller, final.date, after.working,
     )
+  }
+}
+
+proof fn limit_is_kept(
+  which: Choice,
+  term: Term,
+  book: Rulebook,
+  calendar: Calendar,
+  case: Case,
+  from: Date,
+  before: Working,
+  longer: Calendar,
+  fuller: Case,
+  source: Date?,
+  after: Working,
+) {
+  require longer.extends(calendar) and fuller.extends(case) and fuller.fits(book)
+  require before.explains_limit(which, term, calendar, book, case, from)
+  require after.explains(term, longer, book, fuller, source)
+
+  claim if before.date() is some(carried) and after.date() is some(final) {
+    source is some(start) and match which {
+      :earlier => if from <= start { carried <= final }
+      :later => if from >= start { carried >= final }
+    }
+  }
+
+  if case.missing_method(term) is none {
+    workings_keep_order(term, book, calendar, case, from, before, longer, fuller, source, after)
+  } else if term is :count(count)
+      and count.delivery_of is some(event)
+      and after is :counted(other)
+      and fuller.methods.get(event) is some(method) {
+    prove source == other.start
+    (period, direction, delivery) = (count.period, count.direction, book.deliveries[method])
+    prove methods.is_count(other, longer, period, direction, delivery)
+    prove if before is :counted(one) {
+      speed_for(which, direction).is_limit(one.end, calendar, from, period, direction, delivery)
+    }
   }
 }
 

@@ -51,7 +51,7 @@ pub proof fn only_one_span(calendar: Calendar, move: Move, period: Period, direc
   }
 }
 
-proof fn open_day_is_counted(
+pub proof fn open_day_is_counted(
   calendar: Calendar,
   from: Date,
   near: Date,
@@ -173,7 +173,7 @@ proof fn never_overtakes(
   open_day_is_counted(calendar, behind.from, ahead.to, behind.to, direction)
 }
 
-proof fn open_days_add_up(
+pub proof fn open_days_add_up(
   calendar: Calendar,
   from: Date,
   middle: Date,
