@@ -47,3 +47,45 @@ first. All exit with 0, and use example/calendar.txt, unless they say otherwise.
 6. **A mistyped date isn't questioned.** A hearing on Sun 2027-06-06 is counted from as it is. And
    `answer set to 2027-03-01 on 2072-02-01` replaces an extension that was granted on 2027-02-20,
    though the report does mark that one as replaced.
+
+## 2027-01-07, second review, at 5aee3f2
+**No bug found.**
+
+### What was tried
+- 10,668 random cases through the command, each compared with variants of itself. Shuffling all three
+  files' lines changed no heading. Entering the missing events and methods kept every date and limit.
+  The sorting, each "by the rules alone", and the wording of 7,231 flags were right. So was each
+  supposed method, including 6,872 ties.
+- The example's files cut short at every byte, swapped, in UTF-16, reached through links and slow
+  pipes, and under odd names. Repeated holidays, a closed output, and the report piped back in.
+- The library, with records built by hand: a reversed calendar, huge periods, odd names, and changes
+  that were empty or unsorted.
+- Large inputs of other shapes: 200,000 events, 200,000 flags, 100,000 interlocking choices, a
+  ten-year recess, and a court that never opens. Each took under a second.
+
+### More gaps, for the owner to decide
+Each could hurt a user. The worst is first. They use the calendar and the rules of the first review's
+gaps, and the command exits with 0 unless they say otherwise.
+
+7. **Near the calendar's start, a backward count shows only its unsafe limit.** Add `event notice` and
+   `deadline motion = 16 court days before hearing plus delivery of notice`, with `hearing 2027-01-28`.
+   The heading is `motion: unknown, but no later than Tue 2027-01-05`, which supposes delivery by
+   hand. By mail it was due on 31 December, and nothing says that mail couldn't be counted. The
+   ticket allows this. It's gap 2's cause, but here a date is shown that a paralegal may rely on.
+8. **A flag can vanish while the order is still broken.** Add `order answer before hearing`. With
+   `served 2027-12-01` and `hearing 2027-12-15`, it's IMPOSSIBLE, with exit 1. Add `answer extended 14
+   days on 2027-12-10`, which makes it worse, and there's no flag, with exit 0. The limits have left
+   the calendar, and the report says only "no date to extend". Entering a slower method can do the
+   same to a count from a limit. README.md allows it.
+9. **A file that's cut short is accepted if its last line still reads as one.** The calendar's first
+   six lines still cover all of 2027, so `served 2027-01-19 by mail` gives `answer: Mon 2027-02-15`,
+   Presidents' Day. A cut after `closed Saturday` opens Sundays, and a rule can lose its `plus
+   delivery`. The formats have no mark for their end.
+10. **A reason swallows a line that's joined to it,** as when a line is appended to a case that lacks
+    its last newline. Take `served 2027-01-19 by hand`, and `answer extended 7 days on 2027-01-25
+    because stipulationanswer set to 2027-02-05 on 2027-01-28`. `answer` is 16 February, and not the
+    5th that the judge set. NOTES.md allows it, though two holidays joined like that are refused.
+11. **Records that a library's caller builds miss two safeguards.** A `Calendar` for 2027 may have a
+    holiday on 2072-04-01, and a deadline then lands on 2027-04-01. NOTES.md says that such a holiday
+    is refused, but only `read_calendar` does that. And `report.lines` keeps a line break in a
+    `Change`'s reason, so the rest of that reason can look like a deadline's heading.
