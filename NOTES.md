@@ -1,7 +1,11 @@
 # Notes
 
 ## Open questions about the spec
-None.
+- Does rule 13 cover the date "by the rules alone"? It's taken not to. If a replaced rule leaves the
+  calendar, rule 11 keeps the exit code at 0, yet a longer calendar would add that date to the heading.
+- Does "sure to fall later" in rule 14 go beyond dates and limits? It's taken not to, since the order
+  that was asked for goes by those alone. So while `discovery` has neither, a deadline that's 10 days
+  before it is listed below it.
 
 ## Rules that must always hold
 1. A deadline never lands on a day when the court is closed.
@@ -23,6 +27,8 @@ None.
 11. A rule or a change that's been replaced has no effect on any date, limit or exit code.
 12. A count that's waiting for a delivery method never gives a date. A method is only ever supposed
     for a limit, and only where the case gives none.
+13. If the command exits with 0, a longer calendar would give me just the same dates, limits and flags.
+14. No deadline is listed below one that's sure to fall later than it.
 
 ## Other rules
 - A period rolls once, after its days for delivery, unless its method says `after rolling`.
@@ -44,11 +50,18 @@ None.
   in the rules is shown.
 - A method whose count needs a day outside the calendar takes away just the limits that it might
   pass. Any day outside the calendar may be open or closed for that, even at a weekend.
-- A count that gives no limit isn't shown. The report just says that it's waiting for the date that
-  it counts from, or else for the method, or for an extension, that there's no date to extend.
-- A count that lacks both its date and its method says that it's waiting for both, if it has a limit.
-- A replaced rule's counting is still shown under its mark, even if it's waiting for something or
-  leaves the calendar.
+- A count that gives no limit isn't shown. The report says that it's waiting for the date that it
+  counts from, or else for the method, or for an extension, that there's no date to extend. Each
+  limit that's cut off then has a line of its own.
+- A count that lacks both its date and its method says that it's waiting for both, if it has a limit
+  or one is cut off.
+- A limit is only marked where it's cut off, and not again under what counts from it. It's marked
+  even if the other side of an `earlier of` or a `later of` gives the deadline that limit.
+- A count that isn't waiting for anything, and leaves the calendar, has lost its date. So its one
+  OUTSIDE THE CALENDAR names no limit.
+- A replaced rule's counting is still shown under its mark, even if it's waiting for something,
+  leaves the calendar or has a limit cut off. A replaced extension isn't counted, so it has none.
+- Deadlines that tie in the report's order keep the rulebook's, where each follows those it needs.
 - Orders still hold for a vacated deadline, which may be on any day, like an unknown event.
 - A flagged deadline keeps its date, and those that depend on it are still counted.
 - Orders are followed on past a limit that they break, so one wrong date may give several flags.
