@@ -102,7 +102,7 @@ pub fn Working.date(self) -> Date? {
 }
 
 // One term of a rule. If the deadline that it depends on has limits in place of a date, the term is
-// also worked out from each of those. A working from a limit that has no date just gives no limit.
+// also worked out from each of those. If that working is `outside_calendar`, the limit is cut off.
 //
 // If the term is waiting for the delivery method of an event, `missing_method` names that event.
 // `from_earliest` and `from_latest` then suppose the methods that end earliest and latest, which
@@ -121,6 +121,13 @@ pub fn Side.limits(self) -> Limits {
 
   if @working.date() is some(date) { return Limits { earliest: date, latest: date } }
   Limits { earliest: @from_earliest?.date(), latest: @from_latest?.date() }
+}
+
+// The calendar is too short for its date, or for one of its limits.
+fn Side.leaves_calendar(self) -> Bool {
+  @working is :outside_calendar
+    or @from_earliest is some(:outside_calendar)
+    or @from_latest is some(:outside_calendar)
 }
 
 fn Side.standing(self) -> Standing {
@@ -213,10 +220,10 @@ pub fn Deadline.is_rule_replaced(self) -> Bool {
 
 pub fn Deadline.is_vacated(self) -> Bool { @changes.last()?.outcome is some(:vacated) }
 
-// A count that's been replaced, or is only made from a limit, doesn't matter here.
+// A count that's been replaced doesn't matter here.
 fn Deadline.leaves_calendar(self) -> Bool {
-  (not @is_rule_replaced() and @sides.any(side => side.working is :outside_calendar))
-    or @changes.any(each => each.outcome is :extended(side) and side.working is :outside_calendar)
+  (not @is_rule_replaced() and @sides.any(side => side.leaves_calendar()))
+    or @changes.any(each => each.outcome is :extended(side) and side.leaves_calendar())
 }
 
 pub data Schedule {
@@ -235,9 +242,11 @@ pub data Schedule {
 pub fn Schedule.needs_attention(self) -> Bool {
   claim result
     == (@conflicts.size > 0 or any deadline in @deadlines {
-      deadline.is_extended_outside_calendar()
+      (any each in deadline.changes {
+        each.outcome is :extended(side) and side.is_outside_calendar()
+      })
         or (not deadline.is_rule_replaced()
-          and any side in deadline.sides { side.working is :outside_calendar })
+          and any side in deadline.sides { side.is_outside_calendar() })
     })
 
   not @conflicts.is_empty() or @deadlines.any(deadline => deadline.leaves_calendar())
@@ -550,14 +559,13 @@ fn limit_for(
   claim result.explains_limit(which, term, calendar, book, case, start)
 
   working = work_out(term, calendar, book, case, start)
-  if working is :needs_delivery(_) and term is :count(Count { period, direction, .. }) {
-    speed = speed_for(which, direction)
-    if methods.count_by(speed, book.deliveries, calendar, start, period, direction) is some(found) {
-      return :counted(found)
-    }
-  }
-
-  working
+  if working is not :needs_delivery(_) or book.deliveries.is_empty() { return working }
+  :count(Count { period, direction, .. }) = term else return working
+  speed = speed_for(which, direction)
+  :counted(
+    methods.count_by(speed, book.deliveries, calendar, start, period, direction)
+      else return :outside_calendar
+  )
 }
 
 table speed_for(which: Choice, direction: Direction) -> Speed {
@@ -738,6 +746,12 @@ pub spec fn Deadline.is_extended_outside_calendar(self) -> Bool {
   }
 }
 
+spec fn Side.is_outside_calendar(self) -> Bool {
+  any working in [some(@working), @from_earliest, @from_latest] {
+    working is some(:outside_calendar)
+  }
+}
+
 // The case's changes lead from the rule's date or limits to the deadline's, with none left out.
 pub spec fn Deadline.follows_changes(self, calendar: Calendar, book: Rulebook, case: Case) -> Bool {
   by_rule = @standing_by_rule()
@@ -861,7 +875,8 @@ spec fn starts_of_limits(term: Term, case: Case, source: Standing) -> Limits {
   Limits { earliest: source.date, latest: source.date }
 }
 
-// A method is supposed just if the case gives none. `count_by` claims what it finds.
+// A method is supposed just if the case gives none. `count_by` claims what it finds, and if the
+// firm has a method, it only finds nothing when the calendar is too short.
 spec fn Working.explains_limit(
   self,
   which: Choice,
@@ -877,7 +892,8 @@ spec fn Working.explains_limit(
   speed = speed_for(which, count.direction)
   match methods.count_by(speed, book.deliveries, calendar, start, count.period, count.direction) {
     some(found) => self is :counted(counting) and counting == found
-    none => self is :needs_delivery(name) and name == event
+    none if book.deliveries.is_empty() => self is :needs_delivery(name) and name == event
+    none => self is :outside_calendar
   }
 }
 

@@ -77,6 +77,21 @@ test "a caller reads the counting of each limit, and the method that it supposes
   expect schedule.dates.keys() == ["served"]
 }
 
+test "a caller reads which limit is cut off, and the schedule needs attention" {
+  case = case_of([("served", "2027-12-20")], method: none)
+  schedule = derive(court(), book(), case)
+  answer = schedule.deadlines.first_where(each => each.rule.name == "answer") else panic("a rule")
+  expect answer.sides == [
+    Side {
+      working: :needs_delivery("served"),
+      from_earliest: :outside_calendar,
+      from_latest: :outside_calendar,
+      missing_method: "served",
+    },
+  ]
+  expect schedule.needs_attention()
+}
+
 test "next year's holidays aren't guessed" {
   schedule = derive(court(), book(), case_of([("served", "2027-12-20")]))
   expect schedule.workings("answer") == [:outside_calendar]

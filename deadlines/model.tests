@@ -200,7 +200,7 @@ fn World.leg_day(
 data Known { days: List<Int?>, earliest: List<Int?>, latest: List<Int?> }
 
 // A date or its limits, and the report's lines on the days that were skipped, on why there's no
-// date, and on the limits that were counted from.
+// date, and on the limits that were counted from or cut off.
 data Outcome {
   day: Int?,
   earliest: Int?,
@@ -225,13 +225,20 @@ fn World.leg_outcome(self, leg: Leg, known: Known) -> Outcome {
     var notes: List<Text> = ["waiting for the date of n{source}"]
     earliest = @leg_limit(leg, known.earliest, "no earlier than", edit notes)
     latest = @leg_limit(leg, known.latest, "no later than", edit notes)
-    return Outcome { day: none, earliest, latest, notes }
+    return Outcome { day: none, earliest, latest, notes, is_outside: says_outside(notes) }
   }
 
-  reason = "OUTSIDE THE CALENDAR, which only covers {@season.written(first_day)} to "
-    + @season.written(last_day)
-  Outcome { day: none, earliest: none, latest: none, notes: [reason], is_outside: true }
+  Outcome { day: none, earliest: none, latest: none, notes: [@outside_note()], is_outside: true }
 }
+
+fn World.outside_note(self) -> Text {
+  "OUTSIDE THE CALENDAR, which only covers {@season.written(first_day)} to "
+    + @season.written(last_day)
+}
+
+fn World.cut_off_note(self, kind: Str) -> Text { "{@outside_note()}, so its \"{kind}\" is cut off" }
+
+fn says_outside(notes: [Text]) -> Bool { notes.any(note => note.starts_with("OUTSIDE")) }
 
 // The leg is waiting for a delivery method, and perhaps for its source too.
 fn World.waiting_outcome(self, leg: Leg, known: Known) -> Outcome {
@@ -244,7 +251,7 @@ fn World.waiting_outcome(self, leg: Leg, known: Known) -> Outcome {
     notes.push("waiting for the delivery method of n0")
   }
 
-  Outcome { day: none, earliest, latest, notes: notes + counts }
+  Outcome { day: none, earliest, latest, notes: notes + counts, is_outside: says_outside(counts) }
 }
 
 // The earliest or the latest day that any method gives. The calendar can tell it if that's the same
@@ -262,12 +269,12 @@ fn World.method_limit(
     (known.latest, "no later than")
   }
 
-  day = try @extreme(leg, starts, is_earliest, :open)
-  if @extreme(leg, starts, is_earliest, :closed) != day { return none }
+  day = try @extreme(leg, starts, is_earliest, :open)  // There's no start, or no method.
+  is_certain = @extreme(leg, starts, is_earliest, :closed) == day
   source = leg.source % starts.size
   for method in @methods() {
     var skipped = List<Int>()
-    if @leg_day(leg, starts, method, :unknown, edit skipped) != day { continue }
+    if not is_certain or @leg_day(leg, starts, method, :unknown, edit skipped) != day { continue }
     notes.push("limit: this count is {kind} {@season.shown(day)}, supposing n0 is by {method.name}")
     if known.days[source] is none {
       notes.push("counted from a limit: n{source} is {kind} {@season.shown(try starts[source])}")
@@ -277,6 +284,7 @@ fn World.method_limit(
     return day
   }
 
+  notes.push(@cut_off_note(kind))
   none
 }
 
@@ -288,10 +296,15 @@ fn World.extreme(self, leg: Leg, starts: [Int?], is_earliest: Bool, outside: Out
 
 fn World.leg_limit(self, leg: Leg, limits: [Int?], kind: Str, edit notes: List<Text>) -> Int? {
   var skipped = List<Int>()
-  day = try @leg_day(leg, limits, @method, :unknown, edit skipped)
   source = leg.source % limits.size
+  start = try limits[source]
+  day = @leg_day(leg, limits, @method, :unknown, edit skipped) else {
+    notes.push(@cut_off_note(kind))
+    return none
+  }
+
   mark = if leg.is_just_a_name(limits.size) { "limit" } else { "counted from a limit" }
-  notes.push("{mark}: n{source} is {kind} {@season.shown(try limits[source])}")
+  notes.push("{mark}: n{source} is {kind} {@season.shown(start)}")
   notes.append(skipped.map(each => @skip_note(each)))
   day
 }

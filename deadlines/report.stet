@@ -10,7 +10,6 @@ import ./calendar { Calendar, ClosedDay, weekday_of }
 import ./change { Change }
 import ./counting { Counting, Step }
 import ./deadlines { Deadline, Outcome, Schedule, Side, Working }
-import ./limit { Limits }
 import ./rulebook { Term }
 import ./sequence { Conflict, Dated }
 import ./step { Direction, Period }
@@ -113,8 +112,8 @@ fn change_text(change: Change) -> Text {
 fn outcome_lines(outcome: Outcome, name: Str, calendar: Calendar) -> List<Text> {
   match outcome {
     :extended(side) if side.working is :needs_date(_) => ["no date to extend"]
-      + limit_lines(side.from_earliest, name, "was no earlier than")
-      + limit_lines(side.from_latest, name, "was no later than")
+      + limit_lines(side.from_earliest, name, "was", "no earlier than", calendar)
+      + limit_lines(side.from_latest, name, "was", "no later than", calendar)
     :extended(side) => side_lines(side, "{name}, as it then stood", calendar)
     :set_to(_) | :vacated | :replaced => []
   }
@@ -129,25 +128,37 @@ fn side_lines(side: Side, source: Str, calendar: Calendar) -> List<Text> {
       written
     }
     :copied(date) => ["{day_text(date)}  {source}"]
-    :needs_date(name) if side.missing_method is some(event) and side.limits() != Limits {} =>
-      ["waiting for the date of {name}"] + missing_method_lines(side, event, name)
+    :needs_date(name) if side.missing_method is some(event) and supposes_a_method(side) =>
+      ["waiting for the date of {name}"] + missing_method_lines(side, event, name, calendar)
     :needs_date(name) => ["waiting for the date of {name}"]
-      + limit_lines(side.from_earliest, name, "is no earlier than")
-      + limit_lines(side.from_latest, name, "is no later than")
-    :needs_delivery(event) => missing_method_lines(side, event, source)
-    :outside_calendar => [
-      "OUTSIDE THE CALENDAR, which only covers {calendar.first} to {calendar.last}",
-    ]
+      + limit_lines(side.from_earliest, name, "is", "no earlier than", calendar)
+      + limit_lines(side.from_latest, name, "is", "no later than", calendar)
+    :needs_delivery(event) => missing_method_lines(side, event, source, calendar)
+    :outside_calendar => [outside_text(calendar)]
   }
 }
 
+// For a side that lacks its method: it gives a limit, or would if the calendar were longer.
+fn supposes_a_method(side: Side) -> Bool {
+  [side.from_earliest, side.from_latest].any(each => each is some(:counted(_) | :outside_calendar))
+}
+
+fn outside_text(calendar: Calendar) -> Text {
+  "OUTSIDE THE CALENDAR, which only covers {calendar.first} to {calendar.last}"
+}
+
+fn cut_off_line(kind: Str, calendar: Calendar) -> Text {
+  "{outside_text(calendar)}, so its \"{kind}\" is cut off"
+}
+
 // Each limit is said to be the count's, since the deadline that's being shown may not keep to it.
-fn missing_method_lines(side: Side, event: Str, source: Str) -> List<Text> {
+fn missing_method_lines(side: Side, event: Str, source: Str, calendar: Calendar) -> List<Text> {
   var written: List<Text> = ["waiting for the delivery method of {event}"]
   for (working, kind) in [
     (side.from_earliest, "no earlier than"),
     (side.from_latest, "no later than"),
   ] {
+    if working is some(:outside_calendar) { written.push(cut_off_line(kind, calendar)) }
     some(:counted(counting)) = working else continue
     method = counting.method() else continue
     (start, end) = (day_text(counting.start), day_text(counting.end))
@@ -167,13 +178,20 @@ fn missing_method_lines(side: Side, event: Str, source: Str) -> List<Text> {
 }
 
 // The limit is said to be its source's, since the deadline that's being shown may not keep to it.
-fn limit_lines(working: Working?, source: Str, relation: Str) -> List<Text> {
+fn limit_lines(
+  working: Working?,
+  source: Str,
+  verb: Str,
+  kind: Str,
+  calendar: Calendar,
+) -> List<Text> {
   match working {
     some(:counted(counting)) => [
-      "counted from a limit: {source} {relation} {day_text(counting.start)}",
+      "counted from a limit: {source} {verb} {kind} {day_text(counting.start)}",
     ] + indented_steps(counting)
-    some(:copied(date)) => ["limit: {source} {relation} {day_text(date)}"]
-    some(:needs_date(_) | :needs_delivery(_) | :outside_calendar) | none => []
+    some(:copied(date)) => ["limit: {source} {verb} {kind} {day_text(date)}"]
+    some(:outside_calendar) => [cut_off_line(kind, calendar)]
+    some(:needs_date(_) | :needs_delivery(_)) | none => []
   }
 }
 

@@ -155,12 +155,37 @@ test "a count that lacks its date and its method supposes a method for each limi
     """
 }
 
-test "a count that lacks its method and gives no limit just says what it's waiting for" {
-  (case, wanted) = each(("served 2027-12-31", "delivery method"), ("", "date"))
-  expect report("deadline a = 1 day after served plus delivery", case) == """
+test "a count with nothing to count from just says that it's waiting for a date" {
+  expect report("deadline a = 1 day after served plus delivery", "") == """
     a: unknown
       1 calendar day after served plus delivery of served
-        waiting for the {wanted} of served
+        waiting for the date of served
+    """
+}
+
+const outside = "OUTSIDE THE CALENDAR, which only covers 2027-01-01 to 2027-12-31"
+
+test "a count whose limits are cut off says so, and still says what it's waiting for" {
+  expect report("deadline a = 1 day after served plus delivery", "served 2027-12-31") == """
+    a: unknown
+      1 calendar day after served plus delivery of served
+        waiting for the delivery method of served
+        {outside}, so its "no earlier than" is cut off
+        {outside}, so its "no later than" is cut off
+    """
+}
+
+test "a count that lacks its date and its method is only cut off from a limit that it has" {
+  rules = """
+    deadline a = earlier of 1 day after served and 1 day before trial
+    deadline b = 12 months after a plus delivery of notice
+    """
+  expect report(rules, "served 2027-02-01").cut_text("\n\n").1 == """
+    b: unknown
+      12 months after a plus delivery of notice
+        waiting for the date of a
+        waiting for the delivery method of notice
+        {outside}, so its "no later than" is cut off
     """
 }
 
@@ -224,6 +249,7 @@ test "each limit of an unknown deadline is extended, until it leaves the calenda
         no date to extend
         counted from a limit: b was no earlier than Tue 2027-02-02
           Thu 2027-12-02  10 months later
+        {outside}, so its "no later than" is cut off
     """
 }
 

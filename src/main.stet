@@ -10,8 +10,8 @@ import deadlines/parse
 import deadlines/report
 import deadlines/rulebook { Rulebook }
 
-// Prints a case's deadlines, each with its counting. Exits with 1 if a sequence is impossible or a
-// count leaves the calendar, and with 2 if a file is refused.
+// Prints a case's deadlines, each with its counting. Exits with 1 if a sequence is impossible or
+// the calendar is too short for a date or a limit, and with 2 if a file is refused.
 data Options {
   calendar: cli.File,  // the days when the court is closed
   rules: cli.File,     // the firm's rules

@@ -121,7 +121,6 @@ const chained_rules = """
   deadline requests = 10 days before discovery
   deadline reminder = 3 court days before requests
   deadline mailed = 10 days before discovery plus delivery of notice
-  deadline audit = 10 months after discovery
   deadline summary = later of discovery and 14 days after served
   deadline opens = later of 30 days after served and 30 days before trial
   deadline reply = 10 days after opens
@@ -141,10 +140,9 @@ fn headings(result: CommandResult) -> List<Text> {
   result.stdout.lines().filter(line => line.contains(": unknown")).map(line => Text(line)).sorted()
 }
 
-test "limits pass down a chain, and a count that can't give one isn't a failure" with scenarios {
+test "limits pass down a chain" with scenarios {
   with_no_trial(check: result => {
     expect headings(result) == [
-      "audit: unknown",
       "discovery: unknown, but no later than Wed 2027-03-31",
       "experts: unknown, but no later than Wed 2027-03-31",
       "mailed: unknown, but no later than Tue 2027-03-16",
@@ -155,6 +153,13 @@ test "limits pass down a chain, and a count that can't give one isn't a failure"
       "summary: unknown, but no earlier than Mon 2027-03-15 and no later than Wed 2027-03-31",
     ]
     expect result.exit_code == 0 and not result.stdout.contains("OUTSIDE")
+  })
+}
+
+test "a count from a limit that leaves the calendar gives none, and exits with 1" with scenarios {
+  with_no_trial("deadline audit = 10 months after discovery", check: result => {
+    expect headings(result).has("audit: unknown")
+    expect cut_off_limits(result) == ["audit: no later than"] and result.exit_code == 1
   })
 }
 
@@ -364,10 +369,20 @@ test "an extension that leaves the calendar gives no date, and exits with 1" wit
   })
 }
 
-test "leaving the calendar isn't a failure if it's replaced, or only for a limit" with scenarios {
+test "an extension that leaves the calendar from a limit exits with 1 too" with scenarios {
+  with_changes(["discovery extended 11 months on 2027-02-10"], check: result => {
+    expect_lines(result, ["discovery: unknown"], exit_code: 1)
+    expect cut_off_limits(result) == ["discovery: no later than"]
+  })
+}
+
+test "an extension that leaves the calendar isn't a failure if it's replaced" with scenarios {
   (lines, heading) = each(
     ("{too_long}\n{answer_is_set}", "answer: Fri 2027-02-19 {answer_was}"),
-    ("discovery extended 11 months on 2027-02-10", "discovery: unknown"),
+    (
+      "discovery extended 11 months on 2027-02-10\ndiscovery vacated on 2027-02-11",
+      "discovery: vacated",
+    ),
   )
   with_changes([lines], check: result => {
     expect_lines(result, [heading])
@@ -505,11 +520,12 @@ test "a firm's only method gives limits, and still no date" with scenarios {
 }
 
 test "there are no limits if the firm has no methods, or the calendar is too short" with scenarios {
-  (case, methods): (Str, Str) = each((no_methods_given, ""), ("served 2027-12-20", three_methods))
+  (case, methods, exit_code): (Str, Str, Int) =
+    each((no_methods_given, "", 0), ("served 2027-12-20", three_methods, 1))
   with_waiting(case, methods, result => {
     expect headings(result)
       == ["answer: unknown", "motion: unknown", "objection: unknown", "reply: unknown"]
-    expect result.exit_code == 0 and not result.stdout.contains("OUTSIDE")
+    expect result.exit_code == exit_code and result.stdout.contains("OUTSIDE") == (exit_code == 1)
   })
 }
 
@@ -518,5 +534,101 @@ test "a calendar that's too short for one method still gives the other limit" wi
     ("served 2027-12-07", "answer: unknown, but no earlier than Tue 2027-12-28"),
     ("served 2026-12-08", "answer: unknown, but no later than Mon 2027-01-04"),
   )
-  with_waiting(case, check: result => expect_lines(result, [heading]))
+  with_waiting(case, check: result => expect_lines(result, [heading], exit_code: 1))
+}
+
+const motion_rules = """
+  event served
+  event notice
+  event hearing
+  deadline opposition = 9 court days before hearing
+  deadline motion = 16 court days before hearing plus delivery of notice
+  deadline answer = 21 days after served plus delivery
+  order answer before hearing
+
+  """
+
+const hand_and_mail = "delivery hand adds nothing\ndelivery mail adds 5 days\n"
+
+fn with_motion(case: Str, more_rules: Str = hand_and_mail, check: fn(CommandResult)) {
+  with_files(
+    rules: motion_rules + more_rules,
+    case: case,
+    scene: () => check(run_command(arguments)),
+  )
+}
+
+// Each mark in the report, as the deadline that it's under and the limit that it names.
+fn cut_off_limits(result: CommandResult) -> List<Text> {
+  var found = List<Text>()
+  for section in result.stdout.split_text("\n\n") {
+    for line in section.lines().filter(line => line.contains("OUTSIDE")) {
+      found.push("{section.cut(':').0}: {line.split('"').get(1) else "its date"}")
+    }
+  }
+
+  found
+}
+
+const both_of_answer: List<Text> = ["answer: no earlier than", "answer: no later than"]
+
+test "a backward count says that its earlier limit is cut off, and exits with 1" with scenarios {
+  with_motion("hearing 2027-01-28", check: result => {
+    expect_lines(result, ["motion: unknown, but no later than Tue 2027-01-05"], exit_code: 1)
+    expect cut_off_limits(result) == ["motion: no earlier than"]
+  })
+}
+
+test "a count with nothing to count from isn't cut off" with scenarios {
+  with_motion("hearing 2027-06-07", check: result => {
+    expect_lines(result, ["answer: unknown"])
+    expect cut_off_limits(result) == []
+  })
+}
+
+test "a mistyped year cuts off both limits, if the firm has a method" with scenarios {
+  (methods, marks, exit_code): (Str, List<Text>, Int) =
+    each((hand_and_mail, both_of_answer, 1), ("", [], 0))
+  with_motion("served 2026-01-19", methods, result => {
+    waiting = "    waiting for the delivery method of served"
+    expect_lines(result, ["answer: unknown", waiting], exit_code)
+    expect cut_off_limits(result) == marks
+  })
+}
+
+test "a replaced rule's limits are still marked, but that isn't a failure" with scenarios {
+  with_motion("served 2026-01-19\nanswer set to 2027-03-01 on 2027-02-01", check: result => {
+    expect_lines(result, ["answer: Mon 2027-03-01"])
+    expect cut_off_limits(result) == both_of_answer
+  })
+}
+
+const in_december = "served 2027-12-01\nhearing 2027-12-15\n"
+
+test "an extension that takes a flag off the calendar still exits with 1" with scenarios {
+  with_motion(in_december + "answer extended 14 days on 2027-12-10", check: result => {
+    expect_lines(result, ["answer: unknown"], exit_code: 1)
+    expect cut_off_limits(result) == both_of_answer and not result.stdout.contains("IMPOSSIBLE")
+    expect result.stdout.contains("granted Fri 2027-12-10\n    no date to extend\n    OUTSIDE")
+  })
+}
+
+test "an extension that cuts off one limit keeps the other, and its flag" with scenarios {
+  with_motion(in_december + "answer extended 7 days on 2027-12-10", check: result => {
+    flag = "IMPOSSIBLE: answer (limit: no earlier than Wed 2027-12-29) has to be before "
+      + "hearing (Wed 2027-12-15)"
+    heading = "answer: unknown, but no earlier than Wed 2027-12-29"
+    expect_lines(result, [flag, heading], exit_code: 1)
+    expect cut_off_limits(result) == ["answer: no later than"]
+  })
+}
+
+test "a limit is marked where it's cut off, and not where it was counted from" with scenarios {
+  experts = "deadline experts = 6 months after answer"
+  with_motion("served 2027-06-08", hand_and_mail + experts, result => {
+    answer = between("answer", "Tue 2027-06-29", "Tue 2027-07-06")
+    heading = "experts: unknown, but no earlier than Wed 2027-12-29"
+    expect_lines(result, [answer, heading], exit_code: 1)
+    expect cut_off_limits(result) == ["experts: no later than"]
+  })
 }

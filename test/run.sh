@@ -84,5 +84,8 @@ printf 'd0 1479-06-06\n' > long_ago
   printf 'event d0\ndeadline d1 = 0 days after d0 plus delivery\n'
   awk 'BEGIN { for (i = 1; i <= 200000; i++) print "delivery m" i " adds " i " days" }'
 } > rules
-"$PROGRAM" --calendar one_year --rules rules long_ago > out
+code=0
+"$PROGRAM" --calendar one_year --rules rules long_ago > out || code=$?
+test "$code" = 1
+grep -q 'OUTSIDE THE CALENDAR.*"no earlier than" is cut off$' out
 test "$(head -n 1 out)" = 'd1: unknown, but no later than Mon 2027-01-04'
