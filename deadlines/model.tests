@@ -559,6 +559,12 @@ fn check(world: World) -> List<Outcome> {
       == [[heading] + outcome.notes]
   }
 
+  listed = sections.filter_map(notes => place_of(try notes.first()))
+  expect listed == in_report_order(book.rules.filter_map(rule => place_of(rule.name)), outcomes)
+  for row, at in listed {
+    expect not listed[..row].any(above => outcomes[above].is_sure_to_follow(outcomes[at]))
+  }
+
   is_outside = outcomes.any(outcome => outcome.is_outside)
   is_possible = can_keep(world.orders(), known)
   expect sections.any(notes => notes.any(note => note.starts_with("IMPOSSIBLE"))) == not is_possible
@@ -569,6 +575,32 @@ fn check(world: World) -> List<Outcome> {
   }
 
   outcomes
+}
+
+// The place in `shapes` of the deadline whose name or heading this is.
+fn place_of(heading: Str) -> Int? {
+  (try (try heading.cut(':').0.strip_prefix("n")).to_int()) - 2
+}
+
+// Goes through the calendar a day at a time. `places` has the order that ties keep.
+fn in_report_order(places: [Int], outcomes: [Outcome]) -> List<Int> {
+  var order = List<Int>()
+  for day in first_day..=last_day {
+    for at in places {
+      if outcomes[at].day == day { order.push(at) }
+    }
+
+    for at in places {
+      if (outcomes[at].earliest else outcomes[at].latest) == day { order.push_unique(at) }
+    }
+  }
+
+  for at in places { order.push_unique(at) }
+  order
+}
+
+fn Outcome.is_sure_to_follow(self, other: Outcome) -> Bool {
+  (@earliest else -unlimited) > (other.latest else unlimited)
 }
 
 fn notes_in(section: [Text]) -> List<Text> {

@@ -14,19 +14,27 @@ import ./rulebook { Term }
 import ./sequence { Conflict, Dated }
 import ./step { Direction, Period }
 
-// Impossible sequences come first, then the deadlines by date, and then those that are unknown.
+// Impossible sequences come first, and then the deadlines, with the most urgent at the top.
 // `calendar` is the one that the schedule was derived with.
 pub fn lines(schedule: Schedule, calendar: Calendar) -> List<Text> {
   var sections = List<List<Text>>()
   if not schedule.conflicts.is_empty() { sections.push(schedule.conflicts.map(conflict_line)) }
-  for deadline in schedule.deadlines.sorted_by(
-    each => (each.date is none, each.date?.day_number() else 0)
-  ) {
+  for deadline in most_urgent_first(schedule.deadlines) {
     by_rules_alone = schedule.by_rules_alone.get(deadline.rule.name)
     sections.push(deadline_lines(deadline, by_rules_alone, calendar))
   }
 
   sections.join([""])
+}
+
+// Each goes by its date, or else its "no earlier than", or else its "no later than". On the same
+// day, those that have a date come first. Those with no date and no limit come last.
+fn most_urgent_first(deadlines: [Deadline]) -> List<Deadline> {
+  deadlines.sorted_by(deadline => {
+    limits = deadline.limits()
+    day = deadline.date else limits.earliest else limits.latest
+    (day is none, day?.day_number() else 0, deadline.date is none)
+  })
 }
 
 fn conflict_line(conflict: Conflict) -> Text {

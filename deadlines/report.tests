@@ -52,7 +52,7 @@ test "deadlines are listed by date, with the days skipped and a short month expl
     """
 }
 
-test "unknown deadlines come last, and say what they're waiting for" {
+test "unknown deadlines come after a date on the same day, and say what they're waiting for" {
   rules = """
     deadline a = 1 day after served plus delivery
     deadline b = 1 day after served
@@ -98,13 +98,6 @@ test "a count from each limit is shown as one, and limits that meet don't make a
     deadline c = 12 days after b
     """
   expect report(rules, "served 2027-02-01") == """
-    a: unknown, but no later than Tue 2027-02-02
-      the earlier of 1 calendar day after served
-        Mon 2027-02-01  served
-        Tue 2027-02-02  1 calendar day later
-      and 1 calendar day before trial
-        waiting for the date of trial
-
     b: unknown, but no earlier than Mon 2027-02-01 and no later than Tue 2027-02-02
       the later of a
         waiting for the date of a
@@ -112,6 +105,13 @@ test "a count from each limit is shown as one, and limits that meet don't make a
       and 0 calendar days after served
         Mon 2027-02-01  served
         Mon 2027-02-01  0 calendar days later
+
+    a: unknown, but no later than Tue 2027-02-02
+      the earlier of 1 calendar day after served
+        Mon 2027-02-01  served
+        Tue 2027-02-02  1 calendar day later
+      and 1 calendar day before trial
+        waiting for the date of trial
 
     c: unknown, but no earlier than Tue 2027-02-16 and no later than Tue 2027-02-16
       12 calendar days after b
@@ -135,7 +135,7 @@ test "a count that lacks its date and its method supposes a method for each limi
     deadline a = 0 days after served plus delivery
     deadline b = 1 day before a plus delivery of notice
     """
-  expect report(rules, "served 2027-02-15").cut_text("\n\n").1 == """
+  expect report(rules, "served 2027-02-15").cut_text("\n\n").0 == """
     b: unknown, but no earlier than Tue 2027-02-09 and no later than Thu 2027-02-18
       1 calendar day before a plus delivery of notice
         waiting for the date of a
@@ -315,8 +315,8 @@ test "a heading gives the date by the rules alone, just where changes have moved
     "c: Mon 2027-02-01",
     "a: Wed 2027-02-03 (by the rules alone: Tue 2027-02-02)",
     "b: Fri 2027-02-05 (by the rules alone: Wed 2027-02-03)",
+    "e: unknown, but no later than Fri 2027-02-05 (by the rules alone: Wed 2027-02-03)",
     "f: Wed 2027-02-10",
     "d: vacated (by the rules alone: Mon 2027-02-08)",
-    "e: unknown, but no later than Fri 2027-02-05 (by the rules alone: Wed 2027-02-03)",
   ]
 }

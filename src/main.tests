@@ -632,3 +632,23 @@ test "a limit is marked where it's cut off, and not where it was counted from" w
     expect cut_off_limits(result) == ["experts: no later than"]
   })
 }
+
+fn listed_names(result: CommandResult) -> Text {
+  result.stdout.split_text("\n\n").map(section => Text(section.cut(':').0)).join(" ")
+}
+
+test "a deadline that has only limits is listed by them, among those that have dates"
+    with scenarios {
+  more = """
+    deadline response = 5 days after notice
+    deadline status = 21 days after served
+    deadline meeting = earlier of 10 days after served and 5 days after notice
+    """
+  (rules, names): (Str, Str) = each(
+    ("", "answer motion opposition"),
+    (more, "meeting status answer motion opposition response"),
+  )
+  with_motion(no_methods_given, hand_and_mail + rules, result => {
+    expect listed_names(result) == names and result.exit_code == 0
+  })
+}
