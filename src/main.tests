@@ -652,3 +652,27 @@ test "a deadline that has only limits is listed by them, among those that have d
     expect listed_names(result) == names and result.exit_code == 0
   })
 }
+
+// Papers are served 21 days before the day after Thanksgiving. The lines begin at the calendar's
+// 14th.
+fn with_thanksgiving(lines: Str, check: fn(CommandResult)) {
+  with_files(
+    example_calendar.replace("holiday 2027-11-25 Thanksgiving", lines),
+    motion_rules + hand_and_mail,
+    "served 2027-11-05 by hand",
+    () => check(run_command(arguments)),
+  )
+}
+
+test "a holiday's second day isn't taken for part of its name" with scenarios {
+  name = each("and 26 Thanksgiving", "thru 11/26 Thanksgiving", "Thanksgiving (Nov 25-26)")
+  with_thanksgiving("holiday 2027-11-25 {name}", result => {
+    message = "a holiday's name can't have digits: give each closed day its own line"
+    expect result == refused("calendar: line 14: {message}")
+  })
+}
+
+test "a holiday's second day is closed by a line of its own" with scenarios {
+  lines = "holiday 2027-11-25 Thanksgiving\nholiday 2027-11-26 Day after Thanksgiving"
+  with_thanksgiving(lines, result => expect_lines(result, ["answer: Mon 2027-11-29"]))
+}
