@@ -152,6 +152,23 @@ test "a calendar is accepted just when it closes every day that a holiday line s
   expect (calendar_error(text) == "accepted") == is_all_closed
 }
 
+test "a holiday is accepted just when its name has no digit, and isn't the rest of a range" (
+  before: Text,
+  number: u16?,
+  after: Text,
+) {
+  drawn = before + (number.map(value => "{value}") else "") + after
+  name = unicode.split_where(drawn, is_line_break).join(" ").words().list().join(" ")
+  text = "{covers}holiday 2027-11-25 {name}"
+  if name == ""
+      or name.cut(' ').0 is "to" | "through"
+      or "0123456789".chars.any(digit => name.contains("{digit}")) {
+    expect read_calendar(text) fails SyntaxError { line: some(2), .. }
+  } else {
+    expect read_calendar(text).holidays == Map.of_pairs([(date("2027-11-25"), name)])
+  }
+}
+
 test "an event has a date, a method or both" {
   expect read_case("served 2027-02-01 by mail\ntrial 2027-09-13\nnotice by hand\n") == Case {
     dates: Map.of_pairs([("served", date("2027-02-01")), ("trial", date("2027-09-13"))]),
