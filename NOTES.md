@@ -73,5 +73,3 @@
 - A case is refused if it names an event or a method that the rules don't, enters an event twice,
   or gives a plain date for a deadline. The message for that points to `set to`.
 - A holiday outside the dates that its calendar covers is refused, as its year may be mistyped.
-- A holiday is refused if `to` or `through` follows its date. So is one whose name has another
-  YYYY-MM-DD, if any day from one date to the other is open. The rest of a name isn't interpreted.

@@ -12,7 +12,7 @@ import ./change { Change, Effect }
 import ./counting { Delivery }
 import ./rulebook { Choice, Count, Draft, Formula, Order, Rule, Term }
 import ./deadlines { Case }
-import ./step { Direction, Period, Unit, roll }
+import ./step { Direction, Period, Unit }
 
 // `line` counts from 1, and is none if the fault is that a line is missing.
 pub data SyntaxError { line: Int?, message: Text }
@@ -69,10 +69,10 @@ pub fn read_calendar(text: Str) -> Calendar fails SyntaxError {
 
       closed = read_weekdays(words[1..])
     }
-    // The end of a range may be mistyped or cut short, and then `check_holiday` wouldn't see it.
+    // The end of a range may be in words or cut short, and then it has no digit to refuse.
     ["holiday", _, "to" | "through", ..] => fail Mistake { message: one_day_per_line }
     ["holiday", day, _, ..] => {
-      (date, name) = (read_date(day), words[2..].join(" "))
+      (date, name) = (read_date(day), read_holiday_name(words[2..]))
       holidays[date] = if holidays.get(date) is some(other) { "{other}, {name}" } else { name }
     }
     else => fail expected(`"covers DATE to DATE", "closed WEEKDAY ..." or "holiday DATE NAME"`)
@@ -87,8 +87,9 @@ pub fn read_calendar(text: Str) -> Calendar fails SyntaxError {
   if closed is some(weekdays) { calendar.closed_weekdays = weekdays }
 
   for date, name in calendar.holidays {
-    check_holiday(calendar, date, name) catch e {
-      fail SyntaxError { line: none, message: e.message }
+    // Its year may be mistyped.
+    if not calendar.covers(date) {
+      fail SyntaxError { line: none, message: "{name} is on {date}, outside {first} to {last}" }
     }
   }
 
@@ -97,33 +98,14 @@ pub fn read_calendar(text: Str) -> Calendar fails SyntaxError {
 
 const one_day_per_line = "give each closed day its own line"
 
-// Refuses a holiday that may leave a day open which the firm meant to close.
-fn check_holiday(calendar: Calendar, date: Date, name: Str) fails Mistake {
-  // Its year may be mistyped.
-  if not calendar.covers(date) {
-    fail Mistake { message: "{name} is on {date}, outside {calendar.first} to {calendar.last}" }
+// A digit may be a second day, or the end of a range, which would be left open.
+fn read_holiday_name(words: [Str]) -> Text fails Mistake {
+  name = words.join(" ")
+  if name.bytes.any(byte => byte.is_digit()) {
+    fail Mistake { message: "a holiday's name can't have digits: {one_day_per_line}" }
   }
 
-  // A date in its name may be a second day, or the end of a range.
-  for other in dates_in(name) {
-    direction: Direction = if other < date { :backward } else { :forward }
-    open = (roll(calendar, date, direction) else continue).to
-    if min(date, other) <= open <= max(date, other) {
-      fail Mistake {
-        message: "the holiday on {date} also names {other}, but {open} is open: {one_day_per_line}",
-      }
-    }
-  }
-}
-
-// Finds each YYYY-MM-DD, even inside a word.
-fn dates_in(text: [u8]) -> List<Date> {
-  var dates = List<Date>()
-  for end in 10..=text.size {
-    if Date.parse(text[end - 10..end]) is some(date) { dates.push(date) }
-  }
-
-  dates
+  name
 }
 
 fn read_weekdays(words: [Str]) -> List<Weekday> fails Mistake {

@@ -107,7 +107,7 @@ test calendar_error {
   "closed never\nclosed"              => `line 2: there's already a "closed" line`
   "closed sat"                        => "line 1: sat isn't a day of the week"
   "\nholiday 2027-02-29 Leap"         => "line 2: 2027-02-29 isn't a real date, written as YYYY-MM-DD"
-  "{covers}holiday 2072-07-05 July 4" => "July 4 is on 2072-07-05, outside 2027-01-01 to 2027-12-31"
+  "{covers}holiday 2072-07-05 Fourth" => "Fourth is on 2072-07-05, outside 2027-01-01 to 2027-12-31"
   "holiday 2027-07-05"                => `line 1: expected "covers DATE to DATE", "closed WEEKDAY ..." or "holiday DATE NAME"`
 }
 
@@ -115,41 +115,22 @@ test "a holiday line that gives several days is refused" {
   line = each(
     "holiday 2027-12-24 to 2027-12-30 Winter recess",
     "holiday 2027-12-24 through 12/30 Winter recess",
+    "holiday 2027-12-24 through New Year's Day",
+    "holiday 2027-12-24 to",
     "holiday 2027-11-25 2027-11-26 Thanksgiving",
     "holiday 2027-02-15 Presidents' Dayholiday 2027-05-31 Memorial Day",
   )
   expect calendar_error(covers + line).ends_with("give each closed day its own line")
 }
 
-test "a holiday's name may have a date, unless that suggests that an open day is closed" {
-  expect calendar_error("{covers}holiday 2027-12-31 New Year (for 2028-01-01)") == "accepted"
-  expect calendar_error("{covers}holiday 2027-12-24 Recess until 2027-12-30")
-    == "the holiday on 2027-12-24 also names 2027-12-30, but 2027-12-27 is open: "
-      + "give each closed day its own line"
-}
-
-type MarchDay = Int where 4 <= it <= 10  // The 6th and 7th are a weekend.
-
-fn march(day: Int) -> Text { "2027-03-{day.zero_pad(2)}" }
-
-test "a calendar is accepted just when it closes every day that a holiday line spans" (
-  first: MarchDay,
-  second: MarchDay,
-  others: List<MarchDay>,
-) {
-  lead = each("", "- ", "Recess to ", "Recess (observed for ", "Fête…", "Dayholiday ")
-  tail = each("", ")", " Recess")
-  var text = "{covers}holiday {march(first)} {lead}{march(second)}{tail}\n"
-  for day in others { text.add("holiday {march(day)} Other\n") }
-
-  var is_all_closed = true
-  for day in min(first, second)..=max(first, second) {
-    if day != first and day is not 6..=7 and not others.any(other => other == day) {
-      is_all_closed = false
-    }
-  }
-
-  expect (calendar_error(text) == "accepted") == is_all_closed
+test "a holiday's name can't have digits, even if they're no second day" {
+  line = each(
+    "holiday 2027-07-05 July 4",
+    "holiday 2027-12-31 New Year (for 2028-01-01)",
+    "holiday 2027-12-24 Recess until 2027-12-30",
+  )
+  expect calendar_error(covers + line)
+    == "line 2: a holiday's name can't have digits: give each closed day its own line"
 }
 
 test "a holiday is accepted just when its name has no digit, and isn't the rest of a range" (
