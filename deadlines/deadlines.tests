@@ -106,6 +106,25 @@ test "a case can only name the rules' events and methods" {
   expect derive(court(), book(), case_of([], method: "fax")) fails :unknown_method("served", "fax")
 }
 
+// When an answer is due, or why it's refused, in a court that has just this holiday.
+fn answer_with_holiday(day: Str, name: Str) -> Text {
+  calendar = Calendar { ..court(), holidays: Map.of_pairs([(date(day), Text(name))]) }
+  answer = Rule { name: "answer", formula: :single(days(21, :forward, "served")) }
+  rules = Rulebook.new(Draft { events: ["served"], rules: [answer] })
+  case = case_of([("served", "2027-03-11")], method: none)
+  schedule = derive(calendar, rules, case) catch e { return "{e}" }
+  "{schedule.dates["answer"]}"
+}
+
+test "a calendar that's built as a record is refused if a holiday is outside it" {
+  expect answer_with_holiday("2072-04-01", "Furlough day")
+    == "Furlough day is on 2072-04-01, outside 2027-01-01 to 2027-12-31"
+}
+
+test "a holiday that's built as a record may have any name" {
+  expect answer_with_holiday("2027-04-01", each("Furlough day", "Furlough day 1")) == "2027-04-02"
+}
+
 test "one known side of a choice is a limit, until the other is known" {
   hearing = ("hearing", "2027-03-01")
   limits = derive(court(), book(), case_of([hearing])).deadlines.map(each => each.limits())
