@@ -51,6 +51,10 @@ pub fn Calendar.status(self, date: Date) -> Status {
   :open
 }
 
+pub spec fn Calendar.covers_its_holidays(self) -> Bool {
+  every date, _ in @holidays { @first <= date <= @last }
+}
+
 // What every claim means by an open day.
 pub spec fn Calendar.is_open(self, date: Date) -> Bool {
   @first <= date <= @last

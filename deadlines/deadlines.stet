@@ -253,7 +253,10 @@ pub fn Schedule.needs_attention(self) -> Bool {
 }
 
 pub fn derive(calendar: Calendar, book: Rulebook, case: Case) -> Schedule fails CaseError {
-  claim succeeds == (case.fits(book) and case.has_valid_changes(calendar, book))
+  claim succeeds
+    == (calendar.covers_its_holidays()
+      and case.fits(book)
+      and case.has_valid_changes(calendar, book))
 
   // No rule is left out, and `dates` has just what was entered and what was derived.
   claim if succeeds {
