@@ -72,4 +72,5 @@
 - Only the first fault in the files is reported, and only one circle.
 - A case is refused if it names an event or a method that the rules don't, enters an event twice,
   or gives a plain date for a deadline. The message for that points to `set to`.
-- A holiday outside the dates that its calendar covers is refused, as its year may be mistyped.
+- A holiday outside the dates that its calendar covers is refused, however the calendar was made, as
+  its year may be mistyped.

@@ -40,6 +40,25 @@ pub type Status = open | closed(ClosedDay) | not_covered
 
 pub fn Calendar.covers(self, date: Date) -> Bool { @first <= date <= @last }
 
+// A holiday that's outside its calendar, which covers `first` to `last`.
+pub data StrayHoliday { name: Text, date: Date, first: Date, last: Date }
+
+pub StrayHoliday is Shown {
+  fn text(self) -> Text { "{@name} is on {@date}, outside {@first} to {@last}" }
+}
+
+// Such a holiday's year may be mistyped, which would leave open the day that was meant.
+pub fn Calendar.check_holidays(self) fails StrayHoliday {
+  claim succeeds == @covers_its_holidays()
+  claim if fails stray {
+    @holidays.get(stray.date) == stray.name and not (@first <= stray.date <= @last)
+  }
+
+  for date, name in @holidays {
+    if not @covers(date) { fail StrayHoliday { name, date, first: @first, last: @last } }
+  }
+}
+
 pub fn Calendar.status(self, date: Date) -> Status {
   claim (result is :open) == @is_open(date)
   claim (result is :not_covered) == not @covers(date)

@@ -8,7 +8,7 @@ must terminate
 part lemmas/deadlines, lemmas/changes, lemmas/extensions
 
 import time { Date }
-import ./calendar { Calendar }
+import ./calendar { Calendar, StrayHoliday }
 import ./change { Change, Fault }
 import ./counting { Counting, Delivery }
 import ./limit { Limits, Standing, limits_of, standing_of }
@@ -252,7 +252,8 @@ pub fn Schedule.needs_attention(self) -> Bool {
   not @conflicts.is_empty() or @deadlines.any(deadline => deadline.leaves_calendar())
 }
 
-pub fn derive(calendar: Calendar, book: Rulebook, case: Case) -> Schedule fails CaseError {
+pub fn derive(calendar: Calendar, book: Rulebook, case: Case) -> Schedule
+    fails CaseError | StrayHoliday {
   claim succeeds
     == (calendar.covers_its_holidays()
       and case.fits(book)
@@ -340,6 +341,7 @@ pub fn derive(calendar: Calendar, book: Rulebook, case: Case) -> Schedule fails 
     }
   }
 
+  calendar.check_holidays()
   case.check(calendar, book)
   var by_rules_alone = Map<Text, Date>()
   if not case.changes.is_empty() {

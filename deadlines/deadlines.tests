@@ -121,6 +121,19 @@ test "a calendar that's built as a record is refused if a holiday is outside it"
     == "Furlough day is on 2072-04-01, outside 2027-01-01 to 2027-12-31"
 }
 
+test "a holiday may be on the calendar's first or last day, and no further out" {
+  expect answer_with_holiday(each("2027-01-01", "2027-12-31"), "Edge") == "2027-04-01"
+  day = date(each("2026-12-31", "2028-01-01"))
+  var calendar = court()
+  calendar.holidays[day] = "Beyond"
+  expect derive(calendar, book(), Case {}) fails StrayHoliday {
+    name: "Beyond",
+    date: day,
+    first: calendar.first,
+    last: calendar.last,
+  }
+}
+
 test "a holiday that's built as a record may have any name" {
   expect answer_with_holiday("2027-04-01", each("Furlough day", "Furlough day 1")) == "2027-04-02"
 }

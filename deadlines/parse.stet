@@ -86,13 +86,7 @@ pub fn read_calendar(text: Str) -> Calendar fails SyntaxError {
   var calendar = Calendar { first, last, holidays }
   if closed is some(weekdays) { calendar.closed_weekdays = weekdays }
 
-  for date, name in calendar.holidays {
-    // Its year may be mistyped.
-    if not calendar.covers(date) {
-      fail SyntaxError { line: none, message: "{name} is on {date}, outside {first} to {last}" }
-    }
-  }
-
+  calendar.check_holidays() catch e { fail SyntaxError { line: none, message: "{e}" } }
   calendar
 }
 
