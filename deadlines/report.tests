@@ -1,6 +1,6 @@
 import ./parse
 import ./rulebook { Rulebook }
-import ./samples { court }
+import ./samples { court, date }
 
 const firm = """
   event served
@@ -319,4 +319,19 @@ test "a heading gives the date by the rules alone, just where changes have moved
     "f: Wed 2027-02-10",
     "d: vacated (by the rules alone: Mon 2027-02-08)",
   ]
+}
+
+test "a line break in a reason is shown as a space, and stays in the data" {
+  reason = "order, which replaces{each("\n", "\r")}answer: Tue 2027-02-09"
+  rules = firm + "deadline answer = 21 days after served plus delivery"
+  var case = parse.read_case("served 2027-01-19 by hand")
+  case.changes["answer"] = [
+    Change { effect: :set_to(date("2027-02-05")), granted: date("2027-01-28"), reason },
+  ]
+
+  schedule = deadlines.derive(court(), Rulebook.new(parse.read_rules(rules)), case)
+  text = lines(schedule, court()).join("\n")
+  expect text.lines().count(line => line.starts_with("answer:")) == 1
+  expect text.ends_with(" because order, which replaces answer: Tue 2027-02-09")
+  expect schedule.deadlines[0].changes[0].change.reason == reason
 }
