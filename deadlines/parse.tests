@@ -1,4 +1,4 @@
-import ./samples { court, date }
+import ./samples { LineEnd, court, date }
 
 test "a calendar is read, whatever its comments, spacing and line ends" {
   expect read_calendar("""
@@ -17,18 +17,6 @@ test "a comment ends at a carriage return" {
   calendar = read_calendar("{covers}# The state's list.\rholiday 2027-05-31 Memorial Day\r")
   expect calendar.holidays.keys() == [date("2027-05-31")]
   expect read_case("# Smith v. Jones\rserved 2027-05-10\r").dates.keys() == ["served"]
-}
-
-// Every break that Unicode says has to end a line.
-table LineEnd         | chars: Str {
-  line_feed           | "\n"
-  carriage_return     | "\r"
-  both                | "\r\n"
-  vertical_tab        | "\u{b}"
-  form_feed           | "\u{c}"
-  next_line           | "\u{85}"
-  line_separator      | "\u{2028}"
-  paragraph_separator | "\u{2029}"
 }
 
 test "each statement is read, and each line counted, however the lines end" (ends: [LineEnd; 4]) {

@@ -1,6 +1,8 @@
+import ./counting { Delivery }
+import ./deadlines { Case }
 import ./parse
-import ./rulebook { Rulebook }
-import ./samples { court, date }
+import ./rulebook { Count, Draft, Order, Rule, Rulebook }
+import ./samples { LineEnd, court, date }
 
 const firm = """
   event served
@@ -334,4 +336,48 @@ test "a line break in a reason is shown as a space, and stays in the data" {
   expect text.lines().count(line => line.starts_with("answer:")) == 1
   expect text.ends_with(" because order, which replaces answer: Tue 2027-02-09")
   expect schedule.deadlines[0].changes[0].change.reason == reason
+}
+
+// Each text that a caller supplies ends in `tail`. The report has a flag, a holiday, a change, a
+// method that's given and one that's supposed.
+fn report_with_tail(tail: Str) -> List<Text> {
+  (served, notice, trial) = ("served{tail}", "notice{tail}", "trial{tail}")
+  (answer, reply, mail) = ("answer{tail}", "reply{tail}", "mail{tail}")
+  period = Period { amount: 1, unit: :court_days }
+  from_served = Count { period, direction: :forward, from: served, delivery_of: served }
+  from_answer = Count { ..from_served, from: answer, delivery_of: notice }
+  book = Rulebook.new(Draft {
+    events: [served, notice, trial],
+    deliveries: [Delivery { method: mail, extra: period }],
+    rules: [
+      Rule { name: answer, formula: :single(:count(from_served)) },
+      Rule { name: reply, formula: :choice(:later, :deadline(answer), :count(from_answer)) },
+    ],
+    orders: [Order { first: reply, second: notice }, Order { first: notice, second: trial }],
+  })
+
+  var calendar = court(), case = Case {}
+  calendar.holidays[date("2027-02-15")] = "holiday{tail}"
+  case.dates[served] = date("2027-02-12")
+  case.dates[trial] = date("2027-02-12")
+  case.methods[served] = mail
+  case.changes[reply] = [
+    Change { effect: :extended(period), granted: date("2027-02-12"), reason: "agreed{tail}" },
+  ]
+
+  lines(deadlines.derive(calendar, book, case), calendar)
+}
+
+test "in any name or reason, a line break of any kind is shown as a space" (
+  pieces: List<(Bool, LineEnd)>,
+) {
+  var broken = "", spaced = ""
+  for (has_word, end) in pieces {
+    // With nothing between them, these two would be one break.
+    word = if has_word or (broken.ends_with("\r") and end is :line_feed) { "é…" } else { "" }
+    broken.add("{word}{end.chars}")
+    spaced.add("{word} ")
+  }
+
+  expect report_with_tail(broken) == report_with_tail("$").map(line => line.replace("$", spaced))
 }

@@ -18,3 +18,15 @@ pub fn court() -> Calendar {
     ]),
   }
 }
+
+// Every break that Unicode says has to end a line.
+pub table LineEnd     | chars: Str {
+  line_feed           | "\n"
+  carriage_return     | "\r"
+  both                | "\r\n"
+  vertical_tab        | "\u{b}"
+  form_feed           | "\u{c}"
+  next_line           | "\u{85}"
+  line_separator      | "\u{2028}"
+  paragraph_separator | "\u{2029}"
+}
