@@ -29,6 +29,7 @@
     for a limit, and only where the case gives none.
 13. If the command exits with 0, a longer calendar would give me just the same dates, limits and flags.
 14. No deadline is listed below one that's sure to fall later than it.
+15. Nothing that I put in a name or a reason can add a line to the report.
 
 ## Other rules
 - A period rolls once, after its days for delivery, unless its method says `after rolling`.
@@ -67,6 +68,7 @@
 - Orders are followed on past a limit that they break, so one wrong date may give several flags.
 - Orders that form a circle are refused by name, even if all of them allow the same day.
 - A line ends at any of Unicode's line breaks, including a bare carriage return and a form feed.
+  A carriage return and a line feed together are one break, so the report shows one space for them.
 - An event's or a deadline's name can't begin with `#`, since its lines in a case would be comments.
 - A change's reason is the rest of its line, with single spaces between its words.
 - Only the first fault in the files is reported, and only one circle.

@@ -10,6 +10,7 @@ import unicode
 import ./calendar { Calendar, Weekday }
 import ./change { Change, Effect }
 import ./counting { Delivery }
+import ./line_breaks { is_line_break }
 import ./rulebook { Choice, Count, Draft, Formula, Order, Rule, Term }
 import ./deadlines { Case }
 import ./step { Direction, Period, Unit }
@@ -30,6 +31,7 @@ fn expected(form: Str) -> Mistake { Mistake { message: "expected {form}" } }
 
 // Passes on the words of each line that isn't blank or a comment.
 fn each_statement(text: Str, handle: fn([Str]) fails Mistake) fails SyntaxError {
+  // `Str.lines` doesn't know every break. If one were missed, a comment would hide the next line.
   lines =
     text.trim_prefix("\u{feff}").lines().flat_map(line => unicode.split_where(line, is_line_break))
   for at, line in lines {
@@ -40,11 +42,6 @@ fn each_statement(text: Str, handle: fn([Str]) fails Mistake) fails SyntaxError 
 }
 
 fn begins_comment(word: Str) -> Bool { word.starts_with("#") }
-
-// The breaks that `Str.lines` doesn't know. If one were missed, a comment would hide the next line.
-fn is_line_break(char: Char) -> Bool {
-  char is '\r' | '\u{b}' | '\u{c}' | '\u{85}' | '\u{2028}' | '\u{2029}'
-}
 
 fn read_date(word: Str) -> Date fails Mistake {
   Date.parse(word) else fail Mistake { message: "{word} isn't a real date, written as YYYY-MM-DD" }

@@ -10,6 +10,7 @@ import ./calendar { Calendar, ClosedDay, weekday_of }
 import ./change { Change }
 import ./counting { Counting, Step }
 import ./deadlines { Deadline, Outcome, Schedule, Side, Working }
+import ./line_breaks { put_on_one_line }
 import ./rulebook { Term }
 import ./sequence { Conflict, Dated }
 import ./step { Direction, Period }
@@ -24,7 +25,10 @@ pub fn lines(schedule: Schedule, calendar: Calendar) -> List<Text> {
     sections.push(deadline_lines(deadline, by_rules_alone, calendar))
   }
 
-  sections.join([""])
+  // A line break in a caller's name or reason could make the rest of it pass for a heading.
+  var written = sections.join([""])
+  for edit line in written { put_on_one_line(edit line) }
+  written
 }
 
 // Each goes by its date, or else its "no earlier than", or else its "no later than". On the same
