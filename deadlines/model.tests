@@ -6,6 +6,7 @@ import ./deadlines
 import ./parse
 import ./report
 import ./rulebook { Rulebook }
+import ./samples { date }
 
 const month_lengths = [31, 28, 31, 30, 31, 30, 31, 31, 30, 31, 30, 31]
 const weekdays = ["Monday", "Tuesday", "Wednesday", "Thursday", "Friday", "Saturday", "Sunday"]
@@ -772,6 +773,39 @@ test "once the rest is entered, a date keeps to the limit that the report gave" 
     if shown.latest is some(limit) { expect final <= limit }
     if shown.earliest is some(limit) { expect final >= limit }
   }
+}
+
+// How many days are added at one end of the calendar, and how far out its new holidays are.
+type Reach = Int where 0 <= it <= 70
+data Margin { days: Reach, holidays: List<Small> }
+
+fn expect_same_if_longer(world: World, before: Margin, after: Margin) {
+  book = Rulebook.new(parse.read_rules(world.rules_text()))
+  case = parse.read_case(world.case_text(world.changes()))
+  calendar = parse.read_calendar(world.calendar_text())
+  now = deadlines.derive(calendar, book, case)
+  if now.needs_attention() { return }
+
+  season = world.season
+  var longer = copy calendar
+  longer.first = date(season.written(first_day - before.days))
+  longer.last = date(season.written(last_day + after.days))
+  for day in before.holidays.map(gap => first_day - 1 - gap)
+      + after.holidays.map(gap => last_day + 1 + gap) {
+    holiday = date(season.written(day))
+    if longer.covers(holiday) { longer.holidays[holiday] = "Holiday" }
+  }
+
+  later = deadlines.derive(longer, book, case)
+  expect (later.dates, later.limits, later.conflicts) == (now.dates, now.limits, now.conflicts)
+}
+
+test "if nothing needs attention, a longer calendar gives the same dates, limits and flags" (
+  world: World,
+  before: Margin,
+  after: Margin,
+) {
+  expect_same_if_longer(world, before, after)
 }
 
 // Changes go to n3. It has a date if both events do, and otherwise both limits, or it's outside the

@@ -77,6 +77,14 @@ test "$(grep -c '^  replaced: ' out)" = 100000
 test "$(grep -c '^    limit: .*, supposing d0 is by hand$' out)" = 100000
 grep -qx 'd100000: unknown, but no earlier than Mon 2410-04-26 and no later than Mon 2793-08-16' out
 
+# The same, in a calendar that ends part of the way along. Each limit is cut off just once.
+printf 'covers 2027-01-01 to 2410-04-25\n' > short
+code=0
+"$PROGRAM" --calendar short --rules rules case > out || code=$?
+test "$code" = 1
+test "$(grep -c 'is cut off$' out)" = 2
+test "$(tail -n 5 out | head -n 1)" = 'd100000: unknown'
+
 # 200,000 methods for one count, most of which end before the calendar begins.
 printf 'covers 2027-01-01 to 2027-12-31\n' > one_year
 printf 'd0 1479-06-06\n' > long_ago
@@ -89,3 +97,17 @@ code=0
 test "$code" = 1
 grep -q 'OUTSIDE THE CALENDAR.*"no earlier than" is cut off$' out
 test "$(head -n 1 out)" = 'd1: unknown, but no later than Mon 2027-01-04'
+
+# 100,000 deadlines that have only limits, written latest first, in a court with 200,000 holidays.
+{
+  cat calendar
+  awk 'BEGIN { for (i = 0; i < 200000; i++) printf "holiday %d-01-%02d Fête\n", 1000 + int(i / 25), 1 + i % 25 }'
+} > holidays
+{
+  printf 'event d0\ndelivery mail adds 5 days\ndelivery hand adds nothing\n'
+  awk 'BEGIN { for (i = 100000; i > 0; i--) print "deadline d" i " = " i " days after d0 plus delivery" }'
+} > rules
+"$PROGRAM" --calendar holidays --rules rules case > out
+awk '/^d[0-9]*: unknown, but no earlier than / { print $8 }' out > days
+test "$(wc -l < days)" = 100000
+sort -c days
