@@ -1,6 +1,6 @@
 // Counts by the quickest or the slowest of a firm's delivery methods.
 
-part lemmas/methods
+part lemmas/methods, lemmas/reach
 
 import time { Date }
 import ./calendar { Calendar }
@@ -43,13 +43,41 @@ pub fn count_by(
     }
   }
 
+  // Where there's a count, it's left out just if a method that can't be counted might pass it.
+  claim if result is some(limit) {
+    every _, delivery in deliveries {
+      can_count(calendar, start, period, direction, delivery)
+        or speed.cannot_pass(limit.end, calendar, start, period, direction, delivery)
+    }
+  }
+
+  claim every _, used in deliveries {
+    every known: Counting {
+      if result is none and known.is_right(calendar, start, period, direction, used) {
+        any _, delivery in deliveries {
+          not can_count(calendar, start, period, direction, delivery)
+            and speed.might_pass(known.end, calendar, start, period, direction, delivery)
+        }
+      }
+    }
+  }
+
   var best: Counting? = none, uncounted = List<Delivery>()
   for _, delivery in deliveries {
     invariant every method, tried in deliveries {
       _rest.has(method)
         or uncounted.has(tried)
         or (best is some(known)
+          and can_count(calendar, start, period, direction, tried)
           and speed.is_limit(known.end, calendar, start, period, direction, tried))
+    }
+
+    invariant every method, tried in deliveries {
+      every other: Counting {
+        if not _rest.has(method) and other.is_right(calendar, start, period, direction, tried) {
+          best is some(known) and speed.allows(known.end, other.end, direction)
+        }
+      }
     }
 
     invariant every left in uncounted {
@@ -73,6 +101,10 @@ pub fn count_by(
   for at, delivery in uncounted {
     invariant every done in 0..at {
       speed.is_limit(limit.end, calendar, start, period, direction, uncounted[done])
+    }
+
+    invariant every done in 0..at {
+      speed.cannot_pass(limit.end, calendar, start, period, direction, uncounted[done])
     }
 
     reach = speed.reach(calendar, start, period, direction, delivery)
@@ -175,6 +207,39 @@ pub spec fn Speed.is_limit(
       }
     }
   }
+}
+
+spec fn Speed.might_pass(
+  self,
+  limit: Date,
+  calendar: Calendar,
+  start: Date,
+  period: Period,
+  direction: Direction,
+  delivery: Delivery,
+) -> Bool {
+  opaque
+  @reach(calendar, start, period, direction, delivery) returns _
+    and if @reach(calendar, start, period, direction, delivery) returns reach {
+      @may_pass(reach, limit, direction)
+    }
+}
+
+// This is more than `not might_pass`, as it says that `reach` returns.
+spec fn Speed.cannot_pass(
+  self,
+  limit: Date,
+  calendar: Calendar,
+  start: Date,
+  period: Period,
+  direction: Direction,
+  delivery: Delivery,
+) -> Bool {
+  opaque
+  @reach(calendar, start, period, direction, delivery) returns _
+    and if @reach(calendar, start, period, direction, delivery) returns reach {
+      not @may_pass(reach, limit, direction)
+    }
 }
 
 spec fn can_count(
