@@ -5,7 +5,7 @@ pub module
 must not panic
 must terminate
 
-part lemmas/deadlines, lemmas/changes, lemmas/extensions
+part lemmas/deadlines, lemmas/changes, lemmas/extensions, lemmas/calendars
 
 import time { Date }
 import ./calendar { Calendar, StrayHoliday }
@@ -276,6 +276,8 @@ pub fn derive(calendar: Calendar, book: Rulebook, case: Case) -> Schedule
       }
   }
 
+  claim if succeeds { result.names_only_those_in(book) }
+
   // Each deadline follows from the final dates and limits, so none was worked out too soon.
   claim if succeeds {
     every deadline in result.deadlines {
@@ -365,12 +367,14 @@ fn Case.without_changes(self) -> Case {
 fn apply_rules(calendar: Calendar, book: Rulebook, case: Case) -> Schedule {
   proved require case.fits(book) and case.has_valid_changes(calendar, book)
 
-  claim result.is_derived(calendar, book, case)
+  claim result.is_derived(calendar, book, case) and result.names_only_those_in(book)
   claim every deadline in result.deadlines { deadline.is_sound(calendar) }
 
   var dates = case.dates, limits = Map<Text, Limits>(), deadlines = List<Deadline>()
   for at, rule in book.rules {
     invariant deadlines.size == at
+    invariant every name, _ in dates { book.events.has(name) or book.positions.has(name) }
+    invariant every name, _ in limits { book.positions.has(name) }
     invariant every event in book.events { dates.get(event) == case.dates.get(event) }
     invariant every event in book.events { not limits.has(event) }
     invariant every later in at..book.rules.size { not dates.has(book.rules[later].name) }
@@ -622,6 +626,33 @@ pub proof fn limits_are_kept(
   }
 }
 
+// If a schedule doesn't need attention, a longer calendar gives just the same dates and limits, and
+// still no flag.
+pub proof fn calendar_is_long_enough(
+  book: Rulebook,
+  case: Case,
+  calendar: Calendar,
+  longer: Calendar,
+) {
+  require longer.extends(calendar) and longer.covers_its_holidays()
+
+  claim if derive(calendar, book, case) returns now and not now.needs_attention() {
+    derive(longer, book, case) returns later and later.conflicts.is_empty() and every name: Text {
+      later.dates.get(name) == now.dates.get(name)
+        and limits_of(name, later.limits) == limits_of(name, now.limits)
+    }
+  }
+
+  if derive(calendar, book, case) returns now and not now.needs_attention() {
+    prove case.has_valid_changes(longer, book)
+    if derive(longer, book, case) returns later {
+      all_stay_if_longer(book.rules.size, book, case, calendar, now, longer, later)
+      prove every name: Text { now.agrees_on(later, name) }
+      if later.conflicts.first() is some(conflict) { conflict_stays(conflict, book, now, later) }
+    }
+  }
+}
+
 // Changes move only their own deadlines, and those that depend on them.
 pub proof fn changes_move_nothing_else(
   calendar: Calendar,
@@ -733,6 +764,11 @@ pub spec fn Case.has_valid_changes(self, calendar: Calendar, book: Rulebook) -> 
   every name, _ in @changes {
     book.positions.has(name) and change.are_valid(@changes_to(name), calendar)
   }
+}
+
+pub spec fn Schedule.names_only_those_in(self, book: Rulebook) -> Bool {
+  (every name, _ in @dates { book.events.has(name) or book.positions.has(name) })
+    and every name, _ in @limits { book.positions.has(name) }
 }
 
 // A deadline only lacks a date if it's vacated, it's waiting for something, or a count leaves the
@@ -899,6 +935,9 @@ spec fn Working.explains_limit(
     some(found) => self is :counted(counting) and counting == found
     none if book.deliveries.is_empty() => self is :needs_delivery(name) and name == event
     none => self is :outside_calendar
+      and methods.count_by(
+        speed, book.deliveries, calendar, start, count.period, count.direction,
+      ) returns _
   }
 }
 
