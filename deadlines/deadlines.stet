@@ -5,7 +5,7 @@ pub module
 must not panic
 must terminate
 
-part lemmas/deadlines, lemmas/changes, lemmas/extensions, lemmas/calendars
+part lemmas/deadlines, lemmas/changes, lemmas/extensions, lemmas/calendars, lemmas/limits
 
 import time { Date }
 import ./calendar { Calendar, StrayHoliday }
@@ -650,6 +650,17 @@ pub proof fn calendar_is_long_enough(
       prove every name: Text { now.agrees_on(later, name) }
       if later.conflicts.first() is some(conflict) { conflict_stays(conflict, book, now, later) }
     }
+  }
+}
+
+// No deadline's "no earlier than" is after its "no later than".
+pub proof fn limits_are_in_order(calendar: Calendar, book: Rulebook, case: Case) {
+  claim if derive(calendar, book, case) returns now {
+    every deadline in now.deadlines { deadline.limits().are_in_order() }
+  }
+
+  if derive(calendar, book, case) returns now {
+    all_are_in_order(book.rules.size, calendar, book, case, now)
   }
 }
 

@@ -29,6 +29,10 @@ pub spec fn Limits.allow(self, day: Int) -> Bool {
     and if @latest is some(date) { day <= time.epoch_day(date) }
 }
 
+pub spec fn Limits.are_in_order(self) -> Bool {
+  if @earliest is some(first) and @latest is some(last) { first <= last } else { true }
+}
+
 // The date that's given in the end is the same, or else is within the limits.
 pub spec fn Standing.is_kept_by(self, final: Date?) -> Bool {
   if @date is not none { return final == @date }

@@ -34,11 +34,26 @@ pub fn lines(schedule: Schedule, calendar: Calendar) -> List<Text> {
 // Each goes by its date, or else its "no earlier than", or else its "no later than". On the same
 // day, those that have a date come first. Those with no date and no limit come last.
 fn most_urgent_first(deadlines: [Deadline]) -> List<Deadline> {
+  claim is_permutation(result, deadlines)
+
+  // `limits_are_in_order` proves the condition, of every deadline that's been derived.
+  claim every at, below in result {
+    if below.limits().are_in_order() {
+      every above in 0..at { not is_sure_to_follow(result[above], below) }
+    }
+  }
+
   deadlines.sorted_by(deadline => {
     limits = deadline.limits()
     day = deadline.date else limits.earliest else limits.latest
     (day is none, day?.day_number() else 0, deadline.date is none)
   })
+}
+
+spec fn is_sure_to_follow(one: Deadline, other: Deadline) -> Bool {
+  first = (one.date else one.limits().earliest) else return false
+  last = (other.date else other.limits().latest) else return false
+  first > last
 }
 
 fn conflict_line(conflict: Conflict) -> Text {
