@@ -1,8 +1,9 @@
 # Notes
 
 ## Open questions about the spec
-- Does rule 13 cover the date "by the rules alone"? It's taken not to. If a replaced rule leaves the
-  calendar, rule 11 keeps the exit code at 0, yet a longer calendar would add that date to the heading.
+- Does rule 13 cover the date "by the rules alone"? It's taken not to, since that date is no longer the
+  deadline's, and rule 11 keeps a replaced rule out of the exit code. So if only the case without
+  changes leaves the calendar, the exit code is 0, yet a longer calendar adds that date to a heading.
 - Does "sure to fall later" in rule 14 go beyond dates and limits? It's taken not to, since the order
   that was asked for goes by those alone. So while `discovery` has neither, a deadline that's 10 days
   before it is listed below it.
