@@ -1,21 +1,16 @@
 # Notes
 
-## Open questions about the spec
-- Does rule 13 cover the date "by the rules alone"? It's taken not to, since that date is no longer the
-  deadline's, and rule 11 keeps a replaced rule out of the exit code. So if only the case without
-  changes leaves the calendar, the exit code is 0, yet a longer calendar adds that date to a heading.
-- Does "sure to fall later" in rule 14 go beyond dates and limits? It's taken not to, since the order
-  that was asked for goes by those alone. So while `discovery` has neither, a deadline that's 10 days
-  before it is listed below it.
-
 ## Rules that must always hold
 1. A deadline never lands on a day when the court is closed.
 2. Only a `set to` may shorten anyone's time. A forward count only rolls later, a backward count only
-   rolls earlier, and days for delivery only lengthen a period. An extension is a forward count.
+   rolls earlier, and days for delivery only lengthen a period. An extension is a forward count, and
+   adding one never makes any date earlier.
 3. The counting that I'm shown, with its changes, is the counting that gave the date, and each step
    of it is right.
-4. A deadline that stands vacated is unknown. So is one that depends on something unknown, unless a
-   `set to` has replaced its rule. Every other one gets its date.
+4. A deadline that stands vacated is unknown. So is one that depends on an unknown date or delivery
+   method, even as the earlier or later of two, unless a `set to` has replaced its rule. A method is
+   only ever supposed for a limit, and only where the case gives none. Every other deadline gets its
+   date, unless its count needs a day outside the calendar, which may be a holiday.
 5. Circular rules are refused, and I'm told their names.
 6. If my dates and their limits break an order that the firm requires, I'm told. If they don't, I'm
    not.
@@ -23,14 +18,13 @@
    doesn't change, and a deadline keeps to every limit that I was shown: its "no later than" and its
    "no earlier than". A new change is a correction, and may move them.
 8. No limit is looser than the rules for limits in README.md give.
-9. A change moves only its own deadline and those that depend on it.
-10. Adding an extension never makes any date earlier.
-11. A rule or a change that's been replaced has no effect on any date, limit or exit code.
-12. A count that's waiting for a delivery method never gives a date. A method is only ever supposed
-    for a limit, and only where the case gives none.
-13. If the command exits with 0, a longer calendar would give me just the same dates, limits and flags.
-14. No deadline is listed below one that's sure to fall later than it.
-15. Nothing that I put in a name or a reason can add a line to the report.
+9. A change moves only its own deadline and those that depend on it. A rule or a change that's been
+   replaced has no effect on any date, limit or exit code.
+10. If the command exits with 0, a longer calendar would give me just the same dates, limits and
+    flags. That leaves out the date by the rules alone, which a longer calendar may add to a heading.
+11. No deadline is listed below one that's sure to fall later than it, going only by the dates and
+    limits that are shown.
+12. Nothing that I put in a name or a reason can add a line to the report.
 
 ## Other rules
 - A period rolls once, after its days for delivery, unless its method says `after rolling`.
@@ -38,8 +32,6 @@
   flag, if no order relates the two.
 - Months for delivery are counted after the period's own months. So 1 month after 31 January, plus 1
   for delivery, reaches 28 March and not the 31st.
-- The earlier or later of a known date and an unknown one is unknown.
-- A count that needs a day outside the calendar gets no date, since that day may be a holiday.
 - A count of months that reaches a month without that day ends on the month's last day, and then
   rolls.
 - A count from another deadline starts at that deadline's final, rolled date, after all its changes.
