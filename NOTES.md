@@ -27,23 +27,24 @@
 12. Nothing that I put in a name or a reason can add a line to the report.
 
 ## Other rules
-- A period rolls once, after its days for delivery, unless its method says `after rolling`.
-- Only listed orders are checked. So a motion may fall due before the complaint is served, with no
-  flag, if no order relates the two.
-- Months for delivery are counted after the period's own months. So 1 month after 31 January, plus 1
-  for delivery, reaches 28 March and not the 31st.
+Counting:
 - A count of months that reaches a month without that day ends on the month's last day, and then
   rolls.
-- A count from another deadline starts at that deadline's final, rolled date, after all its changes.
-  So an extension of `reply` is counted on top of one of `answer`, even one that was granted later.
-- An event may be on a closed day, or outside the calendar. It's neither moved nor flagged.
+- Months for delivery are counted after the period's own months. So 1 month after 31 January, plus 1
+  for delivery, reaches 28 March and not the 31st.
 - A count of 0 days or 0 court days still rolls. So a rule can't use a bare event as one side of
   `earlier of` or `later of`: it has to say `0 days after` or `0 days before` it.
-- While a delivery method is unknown, the quickest and the slowest are found by counting with each
-  of the firm's methods, so they may differ from one count to the next. Of those that tie, the first
-  in the rules is shown.
-- A method whose count needs a day outside the calendar takes away just the limits that it might
-  pass. Any day outside the calendar may be open or closed for that, even at a weekend.
+- Of the delivery methods that tie for a limit, the first in the rules is shown.
+- In deciding whether a method could pass a limit, any day outside the calendar may be open or
+  closed, even at a weekend.
+
+Orders:
+- Orders still hold for a vacated deadline, which may be on any day, like an unknown event.
+- A flagged deadline keeps its date, and those that depend on it are still counted.
+- Orders are followed on past a limit that they break, so one wrong date may give several flags.
+- Orders that form a circle are refused by name, even if all of them allow the same day.
+
+The report:
 - A count that gives no limit isn't shown. The report says that it's waiting for the date that it
   counts from, or else for the method, or for an extension, that there's no date to extend. Each
   limit that's cut off then has a line of its own.
@@ -56,16 +57,12 @@
 - A replaced rule's counting is still shown under its mark, even if it's waiting for something,
   leaves the calendar or has a limit cut off. A replaced extension isn't counted, so it has none.
 - Deadlines that tie in the report's order keep the rulebook's, where each follows those it needs.
-- Orders still hold for a vacated deadline, which may be on any day, like an unknown event.
-- A flagged deadline keeps its date, and those that depend on it are still counted.
-- Orders are followed on past a limit that they break, so one wrong date may give several flags.
-- Orders that form a circle are refused by name, even if all of them allow the same day.
+
+The files:
 - A line ends at any of Unicode's line breaks, including a bare carriage return and a form feed.
   A carriage return and a line feed together are one break, so the report shows one space for them.
 - An event's or a deadline's name can't begin with `#`, since its lines in a case would be comments.
-- A change's reason is the rest of its line, with single spaces between its words.
+- A change's reason is kept with single spaces between its words.
 - Only the first fault in the files is reported, and only one circle.
 - A case is refused if it names an event or a method that the rules don't, enters an event twice,
   or gives a plain date for a deadline. The message for that points to `set to`.
-- A holiday outside the dates that its calendar covers is refused, however the calendar was made, as
-  its year may be mistyped.
