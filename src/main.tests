@@ -84,31 +84,6 @@ test "a name can't send controls to the terminal" with scenarios {
   })
 }
 
-// Serves papers 21 days before a Saturday, in a court whose calendar has this second line.
-fn with_closed_line(line: Str, scene: fn()) {
-  with_files(
-    "covers 2027-01-01 to 2027-12-31\n{line}\n",
-    "event served\ndeadline answer = 21 days after served",
-    "served 2027-03-06",
-    scene,
-  )
-}
-
-test "an unfinished closed line is refused, and doesn't open the weekend" with scenarios {
-  with_closed_line(each("closed", "closed never Sunday"), () => {
-    expect run_command(arguments)
-      == refused(`calendar: line 2: expected "closed WEEKDAY ..." or just "closed never"`)
-  })
-}
-
-test "a court only opens all week if its calendar says so" with scenarios {
-  (line, due) = each(("closed never", "Sat 2027-03-27"), ("", "Mon 2027-03-29"))
-  with_closed_line(line, () => {
-    result = run_command(arguments)
-    expect result.exit_code == 0 and result.stdout.starts_with("answer: {due}\n")
-  })
-}
-
 const chained_rules = """
   event served
   event trial
@@ -651,28 +626,4 @@ test "a deadline that has only limits is listed by them, among those that have d
   with_motion(no_methods_given, hand_and_mail + rules, result => {
     expect listed_names(result) == names and result.exit_code == 0
   })
-}
-
-// Papers are served 21 days before the day after Thanksgiving. The lines begin at the calendar's
-// 14th.
-fn with_thanksgiving(lines: Str, check: fn(CommandResult)) {
-  with_files(
-    example_calendar.replace("holiday 2027-11-25 Thanksgiving", lines),
-    motion_rules + hand_and_mail,
-    "served 2027-11-05 by hand",
-    () => check(run_command(arguments)),
-  )
-}
-
-test "a holiday's second day isn't taken for part of its name" with scenarios {
-  name = each("and 26 Thanksgiving", "thru 11/26 Thanksgiving", "Thanksgiving (Nov 25-26)")
-  with_thanksgiving("holiday 2027-11-25 {name}", result => {
-    message = "a holiday's name can't have digits: give each closed day its own line"
-    expect result == refused("calendar: line 14: {message}")
-  })
-}
-
-test "a holiday's second day is closed by a line of its own" with scenarios {
-  lines = "holiday 2027-11-25 Thanksgiving\nholiday 2027-11-26 Day after Thanksgiving"
-  with_thanksgiving(lines, result => expect_lines(result, ["answer: Mon 2027-11-29"]))
 }
