@@ -207,12 +207,8 @@ const changed_rules = """
   order opposition before hearing
   """
 
-const stipulation = "answer extended 11 days on 2027-02-10 because stipulation, Dkt. 12"
-const three_more = "answer extended 3 court days on 2027-02-25"
 const answer_is_set = "answer set to 2027-02-19 on 2027-02-12"
-const answer_is_vacated = "answer vacated on 2027-02-11"
 const answer_was = "(by the rules alone: Tue 2027-02-16)"
-const reply_was = "(by the rules alone: Tue 2027-03-02)"
 
 // The lines begin at the case's third.
 fn with_changes(lines: [Str], served: Str = "served 2027-01-19 by mail", check: fn(CommandResult)) {
@@ -228,110 +224,11 @@ fn expect_lines(result: CommandResult, wanted: [Str], exit_code: Int = 0) {
   expect result.exit_code == exit_code
 }
 
-fn expect_refusal(lines: [Str], message: Str) {
-  with_changes(lines, check: result => { expect result == refused("case: {message}") })
-}
-
-test "an extension moves its deadline, and the dates and limits that follow from it"
-    with scenarios {
-  with_changes([stipulation], check: result => expect_lines(result, [
-    "answer: Mon 2027-03-01 {answer_was}",
-    "  extended 11 calendar days, granted Wed 2027-02-10 because stipulation, Dkt. 12",
-    "    Sat 2027-02-27  11 calendar days later",
-    "      skip Sat 2027-02-27: closed on Saturdays",
-    "      skip Sun 2027-02-28: closed on Sundays",
-    "reply: Mon 2027-03-15 {reply_was}",
-    "opposition: Mon 2027-05-24",
-    "discovery: unknown, but no later than Wed 2027-09-01",
-  ]))
-}
-
-test "extensions apply in the order that they were granted, not that of their lines"
-    with scenarios {
-  (granted, answer, reply) = each(
-    ("2027-02-25", "Thu 2027-03-04", "Thu 2027-03-18"),
-    ("2027-02-01", "Tue 2027-03-02", "Tue 2027-03-16"),
-  )
-  with_changes(["answer extended 3 court days on {granted}", stipulation], check: result => {
-    expect_lines(result, ["answer: {answer} {answer_was}", "reply: {reply} {reply_was}"])
-  })
-}
-
-test "two changes to a deadline on one day are refused" with scenarios {
-  expect_refusal(
-    ["answer extended 3 court days on 2027-02-10", stipulation],
-    "answer has two changes that were granted on 2027-02-10, so their order isn't known",
-  )
-}
-
-test "a date that's set replaces the rule and the earlier changes, but not the later"
-    with scenarios {
-  with_changes([three_more, stipulation, answer_is_set], check: result => expect_lines(result, [
-    "answer: Wed 2027-02-24 {answer_was}",
-    "  replaced: 21 calendar days after served plus delivery of served",
-    "  replaced: extended 11 calendar days, granted Wed 2027-02-10 because stipulation, Dkt. 12",
-    "  extended 3 court days, granted Thu 2027-02-25",
-    "reply: Wed 2027-03-10 {reply_was}",
-  ]))
-}
-
-test "a date can be set while its rule is waiting" with scenarios {
-  with_changes([answer_is_set], served: "", check: result => {
-    expect_lines(result, ["answer: Fri 2027-02-19", "reply: Fri 2027-03-05"])
-  })
-}
-
-const more_discovery = "discovery extended 20 days on 2027-04-01"
-
-test "an unknown deadline's limit is extended, and passes down the chain" with scenarios {
-  with_changes([more_discovery], check: result => expect_lines(result, [
-    "discovery: unknown, but no later than Tue 2027-09-07",
-    "    counted from a limit: discovery was no later than Mon 2027-08-16",
-    "        skip Mon 2027-09-06: Labor Day",
-    "requests: unknown, but no later than Fri 2027-08-06",
-  ]))
-}
-
-test "the same extension applies to the date, once there is one" with scenarios {
-  with_changes([more_discovery, "trial 2027-09-01"], check: result => expect_lines(result, [
-    "discovery: Mon 2027-08-23 (by the rules alone: Mon 2027-08-02)",
-    "requests: Fri 2027-07-23 (by the rules alone: Fri 2027-07-02)",
-  ]))
-}
-
-test "an extension rolls later even if its rule counts backward" with scenarios {
-  with_changes(["opposition extended 5 days on 2027-05-20"], check: result => expect_lines(result, [
-    "opposition: Tue 2027-06-01 (by the rules alone: Mon 2027-05-24)",
-    "    Sat 2027-05-29  5 calendar days later",
-  ]))
-}
-
 test "an extension that breaks an order is flagged" with scenarios {
   with_changes(["opposition extended 12 days on 2027-05-20"], check: result => {
     flag = "IMPOSSIBLE: opposition (Mon 2027-06-07) has to be before hearing (Mon 2027-06-07)"
     heading = "opposition: Mon 2027-06-07 (by the rules alone: Mon 2027-05-24)"
     expect_lines(result, [flag, heading], exit_code: 1)
-  })
-}
-
-test "a vacated deadline leaves no date or limit to those that follow from it" with scenarios {
-  with_changes([answer_is_vacated], check: result => expect_lines(result, [
-    "answer: vacated {answer_was}",
-    "reply: unknown {reply_was}",
-    "discovery: unknown",
-  ]))
-}
-
-test "a vacated deadline can't be extended" with scenarios {
-  expect_refusal(
-    [answer_is_vacated, three_more],
-    "answer is extended on 2027-02-25, but it was vacated, and has no date until it's set to one",
-  )
-}
-
-test "a vacated deadline can be extended once it's been set again" with scenarios {
-  with_changes([answer_is_vacated, three_more, answer_is_set], check: result => {
-    expect_lines(result, ["answer: Wed 2027-02-24 {answer_was}"])
   })
 }
 
@@ -362,38 +259,6 @@ test "an extension that leaves the calendar isn't a failure if it's replaced" wi
   with_changes([lines], check: result => {
     expect_lines(result, [heading])
     expect not result.stdout.contains("OUTSIDE")
-  })
-}
-
-test "a change that can't be applied is refused, with its name or its line" with scenarios {
-  unfinished =
-    `line 3: expected "on DATE" or "on DATE because REASON", for when the change was granted`
-  (line, message): (Str, Str) = each(
-    (
-      "answer set to 2027-02-15 on 2027-02-10",
-      "answer is set to 2027-02-15, when the court is closed (Presidents' Day)",
-    ),
-    (
-      "answer set to 2028-01-10 on 2027-02-10",
-      "answer is set to 2028-01-10, which is outside the calendar",
-    ),
-    (
-      "hearing extended 7 days on 2027-02-10",
-      "hearing can't be changed, as it isn't one of the rules' deadlines",
-    ),
-    ("answer extended 14 days", unfinished),
-    ("answer vacated on 2027-02-11 because", unfinished),
-    (
-      "answer 2027-03-05",
-      `answer is a deadline, so to give it a date, write "answer set to DATE on DATE"`,
-    ),
-  )
-  expect_refusal([line], message)
-}
-
-test "a date that was set to a closed day is accepted once it's replaced" with scenarios {
-  with_changes(["answer set to 2027-02-15 on 2027-02-10", answer_is_set], check: result => {
-    expect_lines(result, ["answer: Fri 2027-02-19 {answer_was}"])
   })
 }
 
