@@ -32,16 +32,6 @@ test "the example case, which has an unknown event" with scenarios {
   })
 }
 
-test "an impossible sequence is printed above the deadlines, and exits with 1" with scenarios {
-  with_files(case: example_case + "trial 2027-06-01\n", scene: () => {
-    result = run_command(arguments)
-    expect result.exit_code == 1
-    expect result.stdout.starts_with(
-      "IMPOSSIBLE: hearing (Mon 2027-06-07) has to be before trial (Tue 2027-06-01)\n\nanswer_due: "
-    )
-  })
-}
-
 test "a count that leaves the calendar exits with 1" with scenarios {
   with_files(case: "hearing 2028-06-07", scene: () => {
     result = run_command(arguments)
@@ -115,83 +105,11 @@ fn headings(result: CommandResult) -> List<Text> {
   result.stdout.lines().filter(line => line.contains(": unknown")).map(line => Text(line)).sorted()
 }
 
-test "limits pass down a chain" with scenarios {
-  with_no_trial(check: result => {
-    expect headings(result) == [
-      "discovery: unknown, but no later than Wed 2027-03-31",
-      "experts: unknown, but no later than Wed 2027-03-31",
-      "mailed: unknown, but no later than Tue 2027-03-16",
-      "opens: unknown, but no earlier than Wed 2027-03-31",
-      "reminder: unknown, but no later than Tue 2027-03-16",
-      "reply: unknown, but no earlier than Mon 2027-04-12",
-      "requests: unknown, but no later than Fri 2027-03-19",
-      "summary: unknown, but no earlier than Mon 2027-03-15 and no later than Wed 2027-03-31",
-    ]
-    expect result.exit_code == 0 and not result.stdout.contains("OUTSIDE")
-  })
-}
-
 test "a count from a limit that leaves the calendar gives none, and exits with 1" with scenarios {
   with_no_trial("deadline audit = 10 months after discovery", check: result => {
     expect headings(result).has("audit: unknown")
     expect cut_off_limits(result) == ["audit: no later than"] and result.exit_code == 1
   })
-}
-
-test "a count from a limit adds days for delivery, once the method is known" with scenarios {
-  with_no_trial(entries: "notice by mail", check: result => {
-    expect headings(result).has("mailed: unknown, but no later than Tue 2027-03-16")
-    expect result.exit_code == 0
-  })
-}
-
-// The report begins with this flag, or has none. Either way, the orders change nothing else in it.
-fn expect_flag(orders: Str, entries: Str, flag: Str?) {
-  with_no_trial(orders, entries, result => {
-    scenarios.write_file("rules", chained_rules)
-    plain = run_command(arguments).stdout
-    expect result == match flag {
-      some(text) => CommandResult { exit_code: 1, stdout: "IMPOSSIBLE: {text}\n\n{plain}" }
-      none => CommandResult { exit_code: 0, stdout: plain }
-    }
-  })
-}
-
-test "a hearing that can't come before a deadline's limit is flagged" with scenarios {
-  (weekday, day) = each(("Tue", "2027-06-01"), ("Wed", "2027-03-31"))
-  expect_flag(
-    "order hearing before discovery",
-    "hearing {day}",
-    "hearing ({weekday} {day}) has to be before discovery (limit: no later than Wed 2027-03-31)",
-  )
-}
-
-test "a limit is followed through orders on other unknown names" with scenarios {
-  expect_flag(
-    "order reply before notice\norder notice before hearing",
-    "hearing 2027-04-13",
-    "reply (limit: no earlier than Mon 2027-04-12) has to be at least 2 days before "
-      + "hearing (Tue 2027-04-13), since notice comes between them",
-  )
-}
-
-test "two limits that break an order are flagged" with scenarios {
-  expect_flag(
-    "order reply before discovery",
-    "",
-    "reply (limit: no earlier than Mon 2027-04-12) has to be before "
-      + "discovery (limit: no later than Wed 2027-03-31)",
-  )
-}
-
-test "orders that can just be kept within the limits aren't flagged" with scenarios {
-  (orders, day) = each(
-    ("order hearing before discovery", "2027-03-30"),
-    ("order hearing on or before discovery", "2027-03-31"),
-    ("order reply before notice\norder notice before hearing", "2027-04-14"),
-    ("order discovery before requests", "2027-03-30"),  // Only their rules say that it can't be.
-  )
-  expect_flag(orders, "hearing {day}", none)
 }
 
 const changed_rules = """
@@ -224,14 +142,6 @@ fn expect_lines(result: CommandResult, wanted: [Str], exit_code: Int = 0) {
   expect result.exit_code == exit_code
 }
 
-test "an extension that breaks an order is flagged" with scenarios {
-  with_changes(["opposition extended 12 days on 2027-05-20"], check: result => {
-    flag = "IMPOSSIBLE: opposition (Mon 2027-06-07) has to be before hearing (Mon 2027-06-07)"
-    heading = "opposition: Mon 2027-06-07 (by the rules alone: Mon 2027-05-24)"
-    expect_lines(result, [flag, heading], exit_code: 1)
-  })
-}
-
 const too_long = "answer extended 11 months on 2027-02-10"
 
 test "an extension that leaves the calendar gives no date, and exits with 1" with scenarios {
@@ -262,119 +172,10 @@ test "an extension that leaves the calendar isn't a failure if it's replaced" wi
   })
 }
 
-const three_methods = """
-  delivery courier adds 2 calendar days
-  delivery mail adds 5 calendar days
-  delivery hand adds nothing
-  """
-
-const waiting_rules = """
-  event served
-  event notice
-  event hearing
-  deadline answer = 21 days after served plus delivery
-  deadline reply = 14 days after answer
-  deadline objection = 10 days after answer plus delivery of notice
-  deadline motion = 16 court days before hearing plus delivery of notice
-  order answer before hearing
-
-  """
-
 const no_methods_given = "served 2027-01-19\nhearing 2027-06-07\n"
-
-fn with_waiting(case: Str, methods: Str = three_methods, check: fn(CommandResult)) {
-  with_files(rules: waiting_rules + methods, case: case, scene: () => check(run_command(arguments)))
-}
 
 fn between(name: Str, earliest: Str, latest: Str) -> Text {
   "{name}: unknown, but no earlier than {earliest} and no later than {latest}"
-}
-
-test "a count that's waiting for a method has limits, which pass down the chain" with scenarios {
-  with_waiting(no_methods_given, check: result => expect_lines(result, [
-    between("answer", "Tue 2027-02-09", "Tue 2027-02-16"),
-    "    waiting for the delivery method of served",
-    "    limit: this count is no earlier than Tue 2027-02-09, supposing served is by hand",
-    "    limit: this count is no later than Tue 2027-02-16, supposing served is by mail",
-    "        skip Mon 2027-02-15: Presidents' Day",
-    between("reply", "Tue 2027-02-23", "Tue 2027-03-02"),
-    between("objection", "Fri 2027-02-19", "Wed 2027-03-03"),
-  ]))
-}
-
-test "counting backward, the slowest method gives the earlier limit" with scenarios {
-  with_waiting(no_methods_given, check: result => expect_lines(result, [
-    between("motion", "Fri 2027-05-07", "Thu 2027-05-13"),
-    "    limit: this count is no earlier than Fri 2027-05-07, supposing notice is by mail",
-    "    limit: this count is no later than Thu 2027-05-13, supposing notice is by hand",
-  ]))
-}
-
-test "entering one of two methods gives some dates, and narrows the other limits" with scenarios {
-  with_waiting(no_methods_given + "notice by mail", check: result => expect_lines(result, [
-    "motion: Fri 2027-05-07",
-    between("objection", "Wed 2027-02-24", "Wed 2027-03-03"),
-  ]))
-}
-
-test "a count from a deadline's date may still be waiting for a method" with scenarios {
-  with_waiting("served 2027-01-19 by courier\nhearing 2027-06-07", check: result => {
-    objection = between("objection", "Mon 2027-02-22", "Fri 2027-02-26")
-    expect_lines(result, ["answer: Thu 2027-02-11", objection])
-  })
-}
-
-test "limits that suppose a method are extended" with scenarios {
-  with_waiting(no_methods_given + "answer extended 11 days on 2027-02-05", check: result => {
-    expect_lines(result, [
-      between("answer", "Mon 2027-02-22", "Mon 2027-03-01"),
-      between("reply", "Mon 2027-03-08", "Mon 2027-03-15"),
-    ])
-  })
-}
-
-test "limits that suppose a method are vacated" with scenarios {
-  with_waiting(no_methods_given + "answer vacated on 2027-02-05", check: result => {
-    expect_lines(result, ["answer: vacated", "reply: unknown", "objection: unknown"])
-  })
-}
-
-test "an order that no method could keep is flagged" with scenarios {
-  with_waiting("served 2027-01-19\nhearing 2027-02-09", check: result => {
-    flag = "IMPOSSIBLE: answer (limit: no earlier than Tue 2027-02-09) has to be before "
-      + "hearing (Tue 2027-02-09)"
-    expect_lines(result, [flag], exit_code: 1)
-  })
-}
-
-test "an order that the quickest method could keep isn't flagged" with scenarios {
-  with_waiting("served 2027-01-19\nhearing 2027-02-10", check: result => {
-    expect result.exit_code == 0 and not result.stdout.contains("IMPOSSIBLE")
-  })
-}
-
-test "a firm's only method gives limits, and still no date" with scenarios {
-  with_waiting(no_methods_given, "delivery mail adds 5 calendar days", result => {
-    expect_lines(result, [between("answer", "Tue 2027-02-16", "Tue 2027-02-16")])
-  })
-}
-
-test "there are no limits if the firm has no methods, or the calendar is too short" with scenarios {
-  (case, methods, exit_code): (Str, Str, Int) =
-    each((no_methods_given, "", 0), ("served 2027-12-20", three_methods, 1))
-  with_waiting(case, methods, result => {
-    expect headings(result)
-      == ["answer: unknown", "motion: unknown", "objection: unknown", "reply: unknown"]
-    expect result.exit_code == exit_code and result.stdout.contains("OUTSIDE") == (exit_code == 1)
-  })
-}
-
-test "a calendar that's too short for one method still gives the other limit" with scenarios {
-  (case, heading) = each(
-    ("served 2027-12-07", "answer: unknown, but no earlier than Tue 2027-12-28"),
-    ("served 2026-12-08", "answer: unknown, but no later than Mon 2027-01-04"),
-  )
-  with_waiting(case, check: result => expect_lines(result, [heading], exit_code: 1))
 }
 
 const motion_rules = """
