@@ -37,3 +37,13 @@ test "a holiday's second day is closed by a line of its own" {
   calendar = example_calendar + "holiday 2027-11-26 Day after Thanksgiving"
   expect_lines(run(firm, served_in_november, calendar), ["answer: Mon 2027-11-29"])
 }
+
+test "an event on a closed day is counted from as it is, and isn't flagged" {
+  result = run(firm, "hearing 2027-06-06")
+  expect result.exit_code == 0 and result.stdout.starts_with("""
+    opposition: Mon 2027-05-24
+      9 court days before hearing
+        Sun 2027-06-06  hearing
+
+    """)
+}

@@ -40,6 +40,18 @@ test "extensions apply in the order that they were granted, not that of their li
   expect_lines(run(rules, case), ["answer: {answer} {answer_was}", "reply: {reply} {reply_was}"])
 }
 
+test "extensions add up along a chain, whenever they were granted" {
+  result = run(firm, """
+    served 2027-01-19 by hand
+    reply extended 7 days on 2027-01-25
+    answer extended 7 days on 2027-02-01
+    """)
+  expect_lines(result, [
+    "answer: Tue 2027-02-16 (by the rules alone: Tue 2027-02-09)",
+    "reply: Tue 2027-03-09 (by the rules alone: Tue 2027-02-23)",
+  ])
+}
+
 test "an extension rolls later even if its rule counts backward" {
   expect_lines(run(rules, served_by_mail + "opposition extended 5 days on 2027-05-20"), [
     "opposition: Tue 2027-06-01 (by the rules alone: Mon 2027-05-24)",

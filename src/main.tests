@@ -2,7 +2,7 @@
 // files here each have one subject, apart from `command` and `samples`, which they all share.
 
 import server/scenarios { CommandResult }
-import ./command { listed_names, refused, usual_arguments }
+import ./command { headings, listed_names, refused, usual_arguments }
 import ./samples { example_case, example_report, example_rules, firm, motion, no_methods_given }
 
 with scenarios
@@ -25,6 +25,22 @@ test "a deadline that has only limits is listed by them, among those that have d
   expect listed_names(result) == names and result.exit_code == 0
 }
 
+test "a deadline is only listed above the one that it counts back from once it has a date" {
+  rules = firm + "deadline reminder = 10 days before answer"
+  unknown = command.run(rules, "")
+  expect headings(unknown)
+    == ["answer: unknown", "reply: unknown", "opposition: unknown", "reminder: unknown"]
+
+  known = command.run(rules, "served 2027-01-19 by hand")
+  expect headings(known) == [
+    "reminder: Fri 2027-01-29",
+    "answer: Tue 2027-02-09",
+    "reply: Tue 2027-02-23",
+    "opposition: unknown",
+  ]
+  expect unknown.exit_code == 0 and known.exit_code == 0
+}
+
 test "a name can't send controls to the terminal" {
   result = command.run("event e\ndeadline a\u{1b}[2J = 1 day after e", "")
   expect result.stdout.starts_with("a\u{fffd}[2J: unknown\n")
@@ -33,6 +49,11 @@ test "a name can't send controls to the terminal" {
 test "circular rules are refused by name" {
   expect command.run("deadline a = 1 day after b\ndeadline b = 1 day before a", example_case)
     == refused("rules: circular rules: a depends on b, which depends on a")
+}
+
+test "a case is refused if its method isn't one of the firm's" {
+  expect command.run(firm, "served 2027-01-19 by fax")
+    == refused("case: served is by fax, which isn't one of the rules' delivery methods")
 }
 
 test "a refusal names the file at fault" {

@@ -1,7 +1,7 @@
 // Impossible sequences, among dates and among limits.
 
 import server/scenarios { CommandResult }
-import ./command { expect_lines, run }
+import ./command { between, expect_lines, refused, run }
 import ./samples {
   chain, discovery, example_case, example_rules, firm, firm_without_methods, motion, no_trial,
   served_by_mail, three_methods,
@@ -83,4 +83,28 @@ test "an order that the quickest method could keep isn't flagged" {
   result =
     run(firm_without_methods + three_methods + motion, "served 2027-01-19\nhearing 2027-02-10")
   expect result.exit_code == 0 and not result.stdout.contains("IMPOSSIBLE")
+}
+
+test "an order that the rules can never keep isn't flagged while the limits leave room" {
+  rules = firm + "deadline draft = 2 days before answer\norder answer before draft"
+  waiting = run(rules, "served 2027-01-19")
+  expect_lines(waiting, [between("draft", "Fri 2027-02-05", "Fri 2027-02-12")])
+  expect not waiting.stdout.contains("IMPOSSIBLE")
+
+  known = run(rules, "served 2027-01-19 by hand")
+  expect known.exit_code == 1
+    and known.stdout.starts_with(
+      "IMPOSSIBLE: answer (Tue 2027-02-09) has to be before draft (Fri 2027-02-05)\n"
+    )
+}
+
+test "orders are refused if they form a circle, or name what isn't defined" {
+  (orders, message): (Str, Str) = each(
+    (
+      "order answer before hearing\norder hearing before answer",
+      "circular orders: answer comes after hearing, which comes after answer",
+    ),
+    ("order answer before trial", "an order names trial, which isn't an event or a deadline"),
+  )
+  expect run(firm + orders, "") == refused("rules: {message}")
 }

@@ -1,10 +1,10 @@
 // Dates and limits that the calendar is too short for.
 
 import server/scenarios
-import ./command { between, expect_lines, outside_marks, run }
+import ./command { between, expect_lines, headings, outside_marks, run }
 import ./samples {
-  chain, discovery, example_rules, firm, firm_without_methods, hand_and_mail, motion, no_trial,
-  served_by_mail,
+  chain, discovery, example_calendar, example_rules, firm, firm_without_methods, hand_and_mail,
+  motion, no_trial, served_by_mail,
 }
 
 with scenarios
@@ -54,6 +54,16 @@ test "a limit is marked where it's cut off, and not where it was counted from" {
   expect outside_marks(result) == ["experts: no later than"]
 }
 
+test "a side's limits are marked as cut off, even if the other side gives one" {
+  meeting = "deadline meeting = earlier of 10 days after served and 12 months after answer"
+  result = run(firm + meeting, "served 2027-01-19")
+  expect_lines(result, ["meeting: unknown, but no later than Fri 2027-01-29"], exit_code: 1)
+  expect outside_marks(result) == ["meeting: no earlier than", "meeting: no later than"]
+  expect result.stdout.contains(
+    "  and 12 months after answer\n    waiting for the date of answer\n    OUTSIDE"
+  )
+}
+
 test "an extension that leaves the calendar gives no date, and exits with 1" {
   result = run(firm + discovery, served_by_mail + "answer {too_long}")
   reason = "    OUTSIDE THE CALENDAR, which only covers 2027-01-01 to 2027-12-31"
@@ -101,4 +111,22 @@ test "a replaced rule's limits are still marked, but that isn't a failure" {
   result = run(firm + motion, "served 2026-01-19\nanswer set to 2027-03-01 on 2027-02-01")
   expect_lines(result, ["answer: Mon 2027-03-01"])
   expect outside_marks(result) == both_of_answer
+}
+
+test "if just a replaced rule leaves the calendar, a longer one adds its date to the headings" {
+  case = "served 2027-12-13 by hand\nanswer set to 2027-12-16 on 2027-12-14"
+  now = run(firm, case)
+  expect headings(now) == ["answer: Thu 2027-12-16", "reply: Thu 2027-12-30", "opposition: unknown"]
+  expect outside_marks(now) == ["answer: its date"] and now.exit_code == 0
+  expect now.stdout.contains(
+    "  replaced: 21 calendar days after served plus delivery of served\n    OUTSIDE THE CALENDAR"
+  )
+
+  later = run(firm, case, calendar: example_calendar.replace("to 2027-12-31", "to 2028-12-31"))
+  expect headings(later) == [
+    "answer: Thu 2027-12-16 (by the rules alone: Mon 2028-01-03)",
+    "reply: Thu 2027-12-30 (by the rules alone: Mon 2028-01-17)",
+    "opposition: unknown",
+  ]
+  expect outside_marks(later) == [] and later.exit_code == 0
 }
