@@ -5,6 +5,7 @@ pub module
 must not panic
 must terminate
 
+part parts/case, parts/side
 part lemmas/deadlines, lemmas/changes, lemmas/extensions, lemmas/calendars, lemmas/limits
 
 import time { Date }
@@ -16,123 +17,6 @@ import ./methods { Speed }
 import ./rulebook { Choice, Count, Formula, Rule, Rulebook, Term }
 import ./sequence { Conflict, find_conflicts }
 import ./step { Direction, Period }
-
-// What's known of a case's events, by name. An event may have a delivery method and no date yet, as
-// when a notice is going to be mailed. A deadline's `changes` may be listed in any order.
-pub data Case {
-  dates: Map<Text, Date> = Map(),
-  methods: Map<Text, Text> = Map(),
-  changes: Map<Text, List<Change>> = Map(),
-}
-
-// In the order that they were granted.
-pub fn Case.changes_to(self, name: Str) -> List<Change> {
-  claim if @changes.get(name) is some(given) {
-    is_permutation(result, given)
-  } else {
-    result.is_empty()
-  }
-
-  claim every at, each in result {
-    every earlier in 0..at { result[earlier].granted <= each.granted }
-  }
-
-  listed = @changes.get(name) else return []
-  listed.sorted_by(each => each.granted)
-}
-
-// The event whose delivery method the term needs, if the case doesn't give it.
-fn Case.missing_method(self, term: Term) -> Text? {
-  // The claims of `derive` rely on this function, so it has its own.
-  claim every event: Text {
-    (result == event)
-      == (term is :count(count) and count.delivery_of == event and not @methods.has(event))
-  }
-
-  :count(Count { delivery_of: some(event), .. }) = term else return none
-  if @methods.has(event) { none } else { event }
-}
-
-pub type CaseError =
-  | unknown_event(Text)
-  | unknown_method(event: Text, method: Text)
-  | date_for_deadline(Text)
-  | unknown_deadline(Text)
-  | invalid_changes(deadline: Text, fault: Fault)
-
-pub CaseError is Shown {
-  fn text(self) -> Text {
-    match self {
-      :unknown_event(name) => "{name} isn't one of the rules' events"
-      :unknown_method(event, method) =>
-        "{event} is by {method}, which isn't one of the rules' delivery methods"
-      :date_for_deadline(name) =>
-        "{name} is a deadline, so to give it a date, write \"{name} set to DATE on DATE\""
-      :unknown_deadline(name) => "{name} can't be changed, as it isn't one of the rules' deadlines"
-      :invalid_changes(name, :same_day(granted)) =>
-        "{name} has two changes that were granted on {granted}, so their order isn't known"
-      :invalid_changes(name, :extends_vacated(granted)) =>
-        "{name} is extended on {granted}, but it was vacated, and has no date until it's set to one"
-      :invalid_changes(name, :set_to_closed_day(day)) =>
-        "{name} is set to {day.date}, when the court is closed ({day.reason()})"
-      :invalid_changes(name, :set_outside_calendar(date)) =>
-        "{name} is set to {date}, which is outside the calendar"
-    }
-  }
-}
-
-// How one term of a rule got its date, or why it has none.
-pub type Working =
-  | counted(Counting)
-  | copied(Date)  // The term is another deadline.
-  | needs_date(Text)
-  | needs_delivery(Text)
-  | outside_calendar
-
-pub fn Working.date(self) -> Date? {
-  // The claims of `derive` rely on this function, so it has its own.
-  claim if self is :counted(counting) { result == counting.end }
-  claim if self is :copied(date) { result == date }
-
-  match self {
-    :counted(counting) => counting.end
-    :copied(date) => date
-    :needs_date(_) | :needs_delivery(_) | :outside_calendar => none
-  }
-}
-
-// One term of a rule. If the deadline that it depends on has limits in place of a date, the term is
-// also worked out from each of those. If that working is `outside_calendar`, the limit is cut off.
-//
-// If the term is waiting for the delivery method of an event, `missing_method` names that event.
-// `from_earliest` and `from_latest` then suppose the methods that end earliest and latest, which
-// `Counting.method` names, and both start from the source's date if it has one.
-pub data Side {
-  working: Working,
-  from_earliest: Working? = none,
-  from_latest: Working? = none,
-  missing_method: Text? = none,
-}
-
-pub fn Side.limits(self) -> Limits {
-  // The claims of `Deadline.standing_by_rule` rely on this function, so it has its own.
-  claim result.earliest == (@working.date() else @from_earliest?.date())
-  claim result.latest == (@working.date() else @from_latest?.date())
-
-  if @working.date() is some(date) { return Limits { earliest: date, latest: date } }
-  Limits { earliest: @from_earliest?.date(), latest: @from_latest?.date() }
-}
-
-// The calendar is too short for its date, or for one of its limits.
-fn Side.leaves_calendar(self) -> Bool {
-  @working is :outside_calendar
-    or @from_earliest is some(:outside_calendar)
-    or @from_latest is some(:outside_calendar)
-}
-
-fn Side.standing(self) -> Standing {
-  if @working.date() is some(date) { Standing { date } } else { Standing { limits: @limits() } }
-}
 
 // What a change did. An extension is worked out like a term, from the deadline as it then stood.
 // A change that's been replaced isn't counted.
@@ -357,12 +241,6 @@ pub fn derive(calendar: Calendar, book: Rulebook, case: Case) -> Schedule
   schedule
 }
 
-fn Case.without_changes(self) -> Case {
-  claim result.has_same_entries(self) and result.changes.is_empty()
-
-  Case { dates: @dates, methods: @methods }
-}
-
 // Works out just the schedule's deadlines, dates and limits.
 fn apply_rules(calendar: Calendar, book: Rulebook, case: Case) -> Schedule {
   proved require case.fits(book) and case.has_valid_changes(calendar, book)
@@ -423,29 +301,6 @@ fn apply_rules(calendar: Calendar, book: Rulebook, case: Case) -> Schedule {
   }
 
   Schedule { deadlines, dates, limits, conflicts: [] }
-}
-
-// A misspelled event would otherwise just leave its deadlines unknown.
-fn Case.check(self, calendar: Calendar, book: Rulebook) fails CaseError {
-  claim succeeds == (@fits(book) and @has_valid_changes(calendar, book))
-
-  for name, _ in @dates {
-    if book.events.has(name) { continue }
-    if book.positions.has(name) { fail :date_for_deadline(name) }
-    fail :unknown_event(name)
-  }
-
-  for event, method in @methods {
-    if not book.events.has(event) { fail :unknown_event(event) }
-    if not book.deliveries.has(method) { fail :unknown_method(event, method) }
-  }
-
-  for name, _ in @changes {
-    if not book.positions.has(name) { fail :unknown_deadline(name) }
-    if change.first_fault(@changes_to(name), calendar) is some(fault) {
-      fail :invalid_changes(name, fault)
-    }
-  }
 }
 
 fn apply(
@@ -530,79 +385,6 @@ fn choose(choice: Choice, first: Date?, second: Date?) -> Date? {
     :earlier => min(try first, try second)
     :later => max(try first, try second)
   }
-}
-
-fn side_for(term: Term, calendar: Calendar, book: Rulebook, case: Case, source: Standing) -> Side {
-  proved require case.fits(book)
-
-  claim result.follows_term(term, calendar, book, case, source)
-
-  working = work_out(term, calendar, book, case, source.date)
-  starts = if working is :needs_delivery(_) {
-    Limits { earliest: source.date, latest: source.date }
-  } else {
-    source.limits
-  }
-
-  Side {
-    working,
-    from_earliest: starts.earliest.map(
-      date => limit_for(:earlier, term, calendar, book, case, date)
-    ),
-    from_latest: starts.latest.map(date => limit_for(:later, term, calendar, book, case, date)),
-    missing_method: case.missing_method(term),
-  }
-}
-
-// Works a term out from `start`, for the earlier or the later of its limits.
-fn limit_for(
-  which: Choice,
-  term: Term,
-  calendar: Calendar,
-  book: Rulebook,
-  case: Case,
-  start: Date,
-) -> Working {
-  proved require case.fits(book)
-
-  claim result.explains_limit(which, term, calendar, book, case, start)
-
-  working = work_out(term, calendar, book, case, start)
-  if working is not :needs_delivery(_) or book.deliveries.is_empty() { return working }
-  :count(Count { period, direction, .. }) = term else return working
-  speed = speed_for(which, direction)
-  :counted(
-    methods.count_by(speed, book.deliveries, calendar, start, period, direction)
-      else return :outside_calendar
-  )
-}
-
-table speed_for(which: Choice, direction: Direction) -> Speed {
-  :earlier | :forward  => :quickest
-  :later   | :forward  => :slowest
-  :earlier | :backward => :slowest
-  :later   | :backward => :quickest
-}
-
-// `source` is the date of what the term depends on, or one of its limits.
-fn work_out(term: Term, calendar: Calendar, book: Rulebook, case: Case, source: Date?) -> Working {
-  proved require case.fits(book)
-
-  claim result.explains(term, calendar, book, case, source)
-
-  start = source else return :needs_date(term.source())
-  :count(count) = term else return :copied(start)
-
-  var delivery: Delivery? = none
-  if count.delivery_of is some(event) {
-    method = case.methods.get(event) else return :needs_delivery(event)
-    delivery = book.deliveries[method]
-  }
-
-  :counted(
-    counting.count(calendar, start, count.period, count.direction, delivery)
-      else return :outside_calendar
-  )
 }
 
 // As more events and methods are entered, or the calendar is made longer, no date that was given
@@ -728,11 +510,6 @@ pub proof fn rules_alone_are_right(calendar: Calendar, book: Rulebook, case: Cas
   }
 }
 
-// The two cases differ at most in their changes.
-pub spec fn Case.has_same_entries(self, other: Case) -> Bool {
-  @extends(other) and other.extends(self)
-}
-
 pub spec fn Case.only_adds_extensions_to(self, other: Case) -> Bool {
   (every name, listed in other.changes {
     every each in listed { @has_change(name, each) }
@@ -756,25 +533,8 @@ pub spec fn are_affected(affected: Set<Text>, book: Rulebook, case: Case, other:
   }
 }
 
-// All that was entered in the other case is the same in this one.
-pub spec fn Case.extends(self, other: Case) -> Bool {
-  (every event, date in other.dates { @dates.get(event) == date })
-    and every event, method in other.methods { @methods.get(event) == method }
-}
-
 pub spec fn Deadline.is_kept_by(self, final: Date?) -> Bool {
   Standing { date: @date, limits: @limits() }.is_kept_by(final)
-}
-
-pub spec fn Case.fits(self, book: Rulebook) -> Bool {
-  (every event, _ in @dates { book.events.has(event) })
-    and every event, method in @methods { book.events.has(event) and book.deliveries.has(method) }
-}
-
-pub spec fn Case.has_valid_changes(self, calendar: Calendar, book: Rulebook) -> Bool {
-  every name, _ in @changes {
-    book.positions.has(name) and change.are_valid(@changes_to(name), calendar)
-  }
 }
 
 pub spec fn Schedule.names_only_those_in(self, book: Rulebook) -> Bool {
@@ -795,12 +555,6 @@ pub spec fn Deadline.is_held_up(self) -> Bool {
 pub spec fn Deadline.is_extended_outside_calendar(self) -> Bool {
   any each in @changes {
     each.outcome is :extended(side) and side.working is :outside_calendar
-  }
-}
-
-spec fn Side.is_outside_calendar(self) -> Bool {
-  any working in [some(@working), @from_earliest, @from_latest] {
-    working is some(:outside_calendar)
   }
 }
 
@@ -896,97 +650,4 @@ spec fn is_chosen_from_either(chosen: Date?, choice: Choice, first: Date?, secon
   if first is none { return chosen == second }
   if second is none { return chosen == first }
   is_chosen(chosen, choice, first, second)
-}
-
-// The term is worked out from its source's date, and from each limit that its source has. While
-// it's waiting for a method it has no date, and its source's date stands for both limits.
-spec fn Side.follows_term(
-  self,
-  term: Term,
-  calendar: Calendar,
-  book: Rulebook,
-  case: Case,
-  source: Standing,
-) -> Bool {
-  starts = starts_of_limits(term, case, source)
-  @working.explains(term, calendar, book, case, source.date)
-    and @missing_method == case.missing_method(term)
-    and (@missing_method is none or @working.date() is none)
-    and (@from_earliest is none) == (starts.earliest is none)
-    and (@from_latest is none) == (starts.latest is none)
-    and (if @from_earliest is some(working) and starts.earliest is some(start) {
-      working.explains_limit(:earlier, term, calendar, book, case, start)
-    })
-    and if @from_latest is some(working) and starts.latest is some(start) {
-      working.explains_limit(:later, term, calendar, book, case, start)
-    }
-}
-
-spec fn starts_of_limits(term: Term, case: Case, source: Standing) -> Limits {
-  if source.date is none or case.missing_method(term) is none { return source.limits }
-  Limits { earliest: source.date, latest: source.date }
-}
-
-// A method is supposed just if the case gives none. `count_by` claims what it finds, and if the
-// firm has a method, it only finds nothing when the calendar is too short.
-spec fn Working.explains_limit(
-  self,
-  which: Choice,
-  term: Term,
-  calendar: Calendar,
-  book: Rulebook,
-  case: Case,
-  start: Date,
-) -> Bool {
-  opaque
-  (:count(count), some(event)) =
-    (term, case.missing_method(term)) else return @explains(term, calendar, book, case, start)
-  speed = speed_for(which, count.direction)
-  match methods.count_by(speed, book.deliveries, calendar, start, count.period, count.direction) {
-    some(found) => self is :counted(counting) and counting == found
-    none if book.deliveries.is_empty() => self is :needs_delivery(name) and name == event
-    none => self is :outside_calendar
-      and methods.count_by(
-        speed, book.deliveries, calendar, start, count.period, count.direction,
-      ) returns _
-  }
-}
-
-// A count is only said to leave the calendar if there's no right way to count it within it.
-spec fn Working.explains(
-  self,
-  term: Term,
-  calendar: Calendar,
-  book: Rulebook,
-  case: Case,
-  source: Date?,
-) -> Bool {
-  opaque
-  start = source else return self is :needs_date(name) and name == term.source()
-  :count(count) = term else return self is :copied(date) and date == start
-  if count.delivery_of is some(event) and not case.methods.has(event) {
-    return self is :needs_delivery(name) and name == event
-  }
-
-  delivery = if count.delivery_of is some(event) {
-    book.deliveries.get(case.methods[event])
-  } else {
-    none
-  }
-
-  match self {
-    :counted(counting) => counting.is_right(
-      calendar, start, count.period, count.direction, delivery,
-    )
-      and calendar.is_open(counting.end)
-      and every other: Counting {
-        if other.is_right(calendar, start, count.period, count.direction, delivery) {
-          other.end == counting.end
-        }
-      }
-    :outside_calendar => every counting: Counting {
-      not counting.is_right(calendar, start, count.period, count.direction, delivery)
-    }
-    :copied(_) | :needs_date(_) | :needs_delivery(_) => false
-  }
 }

@@ -1,0 +1,229 @@
+// Works out one term of a rule, from a date or from limits. Each function is followed by the spec
+// function that says what it must do.
+
+part of deadlines
+
+// How one term of a rule got its date, or why it has none.
+pub type Working =
+  | counted(Counting)
+  | copied(Date)  // The term is another deadline.
+  | needs_date(Text)
+  | needs_delivery(Text)
+  | outside_calendar
+
+pub fn Working.date(self) -> Date? {
+  // The claims of `derive` rely on this function, so it has its own.
+  claim if self is :counted(counting) { result == counting.end }
+  claim if self is :copied(date) { result == date }
+
+  match self {
+    :counted(counting) => counting.end
+    :copied(date) => date
+    :needs_date(_) | :needs_delivery(_) | :outside_calendar => none
+  }
+}
+
+// One term of a rule. If the deadline that it depends on has limits in place of a date, the term is
+// also worked out from each of those. If that working is `outside_calendar`, the limit is cut off.
+//
+// If the term is waiting for the delivery method of an event, `missing_method` names that event.
+// `from_earliest` and `from_latest` then suppose the methods that end earliest and latest, which
+// `Counting.method` names, and both start from the source's date if it has one.
+pub data Side {
+  working: Working,
+  from_earliest: Working? = none,
+  from_latest: Working? = none,
+  missing_method: Text? = none,
+}
+
+pub fn Side.limits(self) -> Limits {
+  // The claims of `Deadline.standing_by_rule` rely on this function, so it has its own.
+  claim result.earliest == (@working.date() else @from_earliest?.date())
+  claim result.latest == (@working.date() else @from_latest?.date())
+
+  if @working.date() is some(date) { return Limits { earliest: date, latest: date } }
+  Limits { earliest: @from_earliest?.date(), latest: @from_latest?.date() }
+}
+
+fn Side.standing(self) -> Standing {
+  if @working.date() is some(date) { Standing { date } } else { Standing { limits: @limits() } }
+}
+
+// The calendar is too short for its date, or for one of its limits.
+fn Side.leaves_calendar(self) -> Bool {
+  @working is :outside_calendar
+    or @from_earliest is some(:outside_calendar)
+    or @from_latest is some(:outside_calendar)
+}
+
+spec fn Side.is_outside_calendar(self) -> Bool {
+  any working in [some(@working), @from_earliest, @from_latest] {
+    working is some(:outside_calendar)
+  }
+}
+
+fn side_for(term: Term, calendar: Calendar, book: Rulebook, case: Case, source: Standing) -> Side {
+  proved require case.fits(book)
+
+  claim result.follows_term(term, calendar, book, case, source)
+
+  working = work_out(term, calendar, book, case, source.date)
+  starts = if working is :needs_delivery(_) {
+    Limits { earliest: source.date, latest: source.date }
+  } else {
+    source.limits
+  }
+
+  Side {
+    working,
+    from_earliest: starts.earliest.map(
+      date => limit_for(:earlier, term, calendar, book, case, date)
+    ),
+    from_latest: starts.latest.map(date => limit_for(:later, term, calendar, book, case, date)),
+    missing_method: case.missing_method(term),
+  }
+}
+
+// The term is worked out from its source's date, and from each limit that its source has. While
+// it's waiting for a method it has no date, and its source's date stands for both limits.
+spec fn Side.follows_term(
+  self,
+  term: Term,
+  calendar: Calendar,
+  book: Rulebook,
+  case: Case,
+  source: Standing,
+) -> Bool {
+  starts = starts_of_limits(term, case, source)
+  @working.explains(term, calendar, book, case, source.date)
+    and @missing_method == case.missing_method(term)
+    and (@missing_method is none or @working.date() is none)
+    and (@from_earliest is none) == (starts.earliest is none)
+    and (@from_latest is none) == (starts.latest is none)
+    and (if @from_earliest is some(working) and starts.earliest is some(start) {
+      working.explains_limit(:earlier, term, calendar, book, case, start)
+    })
+    and if @from_latest is some(working) and starts.latest is some(start) {
+      working.explains_limit(:later, term, calendar, book, case, start)
+    }
+}
+
+spec fn starts_of_limits(term: Term, case: Case, source: Standing) -> Limits {
+  if source.date is none or case.missing_method(term) is none { return source.limits }
+  Limits { earliest: source.date, latest: source.date }
+}
+
+// `source` is the date of what the term depends on, or one of its limits.
+fn work_out(term: Term, calendar: Calendar, book: Rulebook, case: Case, source: Date?) -> Working {
+  proved require case.fits(book)
+
+  claim result.explains(term, calendar, book, case, source)
+
+  start = source else return :needs_date(term.source())
+  :count(count) = term else return :copied(start)
+
+  var delivery: Delivery? = none
+  if count.delivery_of is some(event) {
+    method = case.methods.get(event) else return :needs_delivery(event)
+    delivery = book.deliveries[method]
+  }
+
+  :counted(
+    counting.count(calendar, start, count.period, count.direction, delivery)
+      else return :outside_calendar
+  )
+}
+
+// A count is only said to leave the calendar if there's no right way to count it within it.
+spec fn Working.explains(
+  self,
+  term: Term,
+  calendar: Calendar,
+  book: Rulebook,
+  case: Case,
+  source: Date?,
+) -> Bool {
+  opaque
+  start = source else return self is :needs_date(name) and name == term.source()
+  :count(count) = term else return self is :copied(date) and date == start
+  if count.delivery_of is some(event) and not case.methods.has(event) {
+    return self is :needs_delivery(name) and name == event
+  }
+
+  delivery = if count.delivery_of is some(event) {
+    book.deliveries.get(case.methods[event])
+  } else {
+    none
+  }
+
+  match self {
+    :counted(counting) => counting.is_right(
+      calendar, start, count.period, count.direction, delivery,
+    )
+      and calendar.is_open(counting.end)
+      and every other: Counting {
+        if other.is_right(calendar, start, count.period, count.direction, delivery) {
+          other.end == counting.end
+        }
+      }
+    :outside_calendar => every counting: Counting {
+      not counting.is_right(calendar, start, count.period, count.direction, delivery)
+    }
+    :copied(_) | :needs_date(_) | :needs_delivery(_) => false
+  }
+}
+
+// Works a term out from `start`, for the earlier or the later of its limits.
+fn limit_for(
+  which: Choice,
+  term: Term,
+  calendar: Calendar,
+  book: Rulebook,
+  case: Case,
+  start: Date,
+) -> Working {
+  proved require case.fits(book)
+
+  claim result.explains_limit(which, term, calendar, book, case, start)
+
+  working = work_out(term, calendar, book, case, start)
+  if working is not :needs_delivery(_) or book.deliveries.is_empty() { return working }
+  :count(Count { period, direction, .. }) = term else return working
+  speed = speed_for(which, direction)
+  :counted(
+    methods.count_by(speed, book.deliveries, calendar, start, period, direction)
+      else return :outside_calendar
+  )
+}
+
+table speed_for(which: Choice, direction: Direction) -> Speed {
+  :earlier | :forward  => :quickest
+  :later   | :forward  => :slowest
+  :earlier | :backward => :slowest
+  :later   | :backward => :quickest
+}
+
+// A method is supposed just if the case gives none. `count_by` claims what it finds, and if the
+// firm has a method, it only finds nothing when the calendar is too short.
+spec fn Working.explains_limit(
+  self,
+  which: Choice,
+  term: Term,
+  calendar: Calendar,
+  book: Rulebook,
+  case: Case,
+  start: Date,
+) -> Bool {
+  opaque
+  (:count(count), some(event)) =
+    (term, case.missing_method(term)) else return @explains(term, calendar, book, case, start)
+  speed = speed_for(which, count.direction)
+  match methods.count_by(speed, book.deliveries, calendar, start, count.period, count.direction) {
+    some(found) => self is :counted(counting) and counting == found
+    none if book.deliveries.is_empty() => self is :needs_delivery(name) and name == event
+    none => self is :outside_calendar
+      and methods.count_by(
+        speed, book.deliveries, calendar, start, count.period, count.direction,
+      ) returns _
+  }
+}
