@@ -13,7 +13,7 @@ import time { Date }
 import ./calendar { Calendar, StrayHoliday }
 import ./change { Change, Fault }
 import ./counting { Counting, Delivery }
-import ./limit { Limits, Standing, limits_of, standing_of }
+import ./limit { Bound, Limits, Standing, limits_of, standing_of }
 import ./methods { Speed }
 import ./rulebook { Choice, Count, Formula, Rule, Rulebook, Term }
 import ./sequence { Conflict, find_conflicts }

@@ -7,6 +7,9 @@ import time { Date }
 // A deadline's "no earlier than" and "no later than". It may have either, both or neither.
 pub data Limits { earliest: Date? = none, latest: Date? = none }
 
+// Which of the two limits is meant.
+internal type Bound = earliest | latest
+
 // A name that isn't listed has no limits.
 pub fn limits_of(name: Str, limits: Map<Text, Limits>) -> Limits {
   claim result

@@ -9,7 +9,8 @@ import time { Date }
 import ./calendar { Calendar, ClosedDay, weekday_of }
 import ./change { Change }
 import ./counting { Counting, Step }
-import ./deadlines { Deadline, Outcome, Schedule, Side, Working }
+import ./deadlines { Deadline, Schedule, Side }
+import ./limit { Bound }
 import ./line_breaks { put_on_one_line }
 import ./rulebook { Term }
 import ./sequence { Conflict, Dated }
@@ -64,14 +65,17 @@ fn conflict_line(conflict: Conflict) -> Text {
   }
 
   reason = if conflict.through is some(name) { ", since {name} comes between them" } else { "" }
-  "IMPOSSIBLE: {dated_text(conflict.first, "no earlier than")} has to be {relation} "
-    + "{dated_text(conflict.second, "no later than")}{reason}"
+  "IMPOSSIBLE: {dated_text(conflict.first, :earliest)} has to be {relation} "
+    + "{dated_text(conflict.second, :latest)}{reason}"
 }
 
-// `kind` is which limit the date is, if it's one.
-fn dated_text(dated: Dated, kind: Str) -> Text {
-  mark = if dated.is_limit { "limit: {kind} " } else { "" }
-  "{dated.name} ({mark}{day_text(dated.date)})"
+// `bound` says which limit the date is, if it's one.
+fn dated_text(dated: Dated, bound: Bound) -> Text {
+  if dated.is_limit {
+    return "{dated.name} (limit: {limit_text(bound, dated.date)})"
+  }
+
+  "{dated.name} ({day_text(dated.date)})"
 }
 
 fn deadline_lines(deadline: Deadline, by_rules_alone: Date?, calendar: Calendar) -> List<Text> {
@@ -85,14 +89,15 @@ fn deadline_lines(deadline: Deadline, by_rules_alone: Date?, calendar: Calendar)
     }
 
     written.push("  {rule_mark}{lead}{term_text(term)}")
-    for line in side_lines(deadline.sides[at], term.source(), calendar) {
+    for line in side_lines(deadline.sides[at], Source { name: term.source() }, calendar) {
       written.push("    {line}")
     }
   }
 
   for each in deadline.changes {
     written.push("  {mark_if_replaced(each.outcome is :replaced)}{change_text(each.change)}")
-    for line in outcome_lines(each.outcome, deadline.rule.name, calendar) {
+    :extended(side) = each.outcome else continue
+    for line in side_lines(side, Source { name: deadline.rule.name, is_past: true }, calendar) {
       written.push("    {line}")
     }
   }
@@ -110,9 +115,9 @@ fn verdict(deadline: Deadline) -> Text {
   limits = deadline.limits()
   match (limits.earliest, limits.latest) {
     (some(earliest), some(latest)) =>
-      "unknown, but no earlier than {day_text(earliest)} and no later than {day_text(latest)}"
-    (some(earliest), none) => "unknown, but no earlier than {day_text(earliest)}"
-    (none, some(latest)) => "unknown, but no later than {day_text(latest)}"
+      "unknown, but {limit_text(:earliest, earliest)} and {limit_text(:latest, latest)}"
+    (some(earliest), none) => "unknown, but {limit_text(:earliest, earliest)}"
+    (none, some(latest)) => "unknown, but {limit_text(:latest, latest)}"
     (none, none) => "unknown"
   }
 }
@@ -135,95 +140,98 @@ fn change_text(change: Change) -> Text {
   "{effect}, granted {day_text(change.granted)}{reason}"
 }
 
-// An extension starts from a date or a limit that no longer holds, so each is put in the past.
-fn outcome_lines(outcome: Outcome, name: Str, calendar: Calendar) -> List<Text> {
-  match outcome {
-    :extended(side) if side.working is :needs_date(_) => ["no date to extend"]
-      + limit_lines(side.from_earliest, name, "was", "no earlier than", calendar)
-      + limit_lines(side.from_latest, name, "was", "no later than", calendar)
-    :extended(side) => side_lines(side, "{name}, as it then stood", calendar)
-    :set_to(_) | :vacated | :replaced => []
-  }
+// The event or deadline that a side counts from. An extension counts from its own deadline, at a
+// date or a limit that no longer holds, so that one is put in the past.
+data Source { name: Str, is_past: Bool = false }
+
+fn Source.date_line(self, date: Date) -> Text {
+  "{day_text(date)}  {@name}{if @is_past { ", as it then stood" } else { "" }}"
 }
 
-// `source` names the date that the side starts from.
-fn side_lines(side: Side, source: Str, calendar: Calendar) -> List<Text> {
+fn Source.no_date_line(self) -> Text {
+  if @is_past { "no date to extend" } else { "waiting for the date of {@name}" }
+}
+
+fn Source.limit_clause(self, bound: Bound, date: Date) -> Text {
+  "{@name} {if @is_past { "was" } else { "is" }} {limit_text(bound, date)}"
+}
+
+fn side_lines(side: Side, source: Source, calendar: Calendar) -> List<Text> {
   match side.working {
     :counted(counting) => {
-      var written: List<Text> = ["{day_text(counting.start)}  {source}"]
+      var written: List<Text> = [source.date_line(counting.start)]
       for step in counting.steps { written.append(step_lines(step, counting.direction)) }
       written
     }
-    :copied(date) => ["{day_text(date)}  {source}"]
-    :needs_date(name) if side.missing_method is some(event) and supposes_a_method(side) =>
-      ["waiting for the date of {name}"] + missing_method_lines(side, event, name, calendar)
-    :needs_date(name) => ["waiting for the date of {name}"]
-      + limit_lines(side.from_earliest, name, "is", "no earlier than", calendar)
-      + limit_lines(side.from_latest, name, "is", "no later than", calendar)
-    :needs_delivery(event) => missing_method_lines(side, event, source, calendar)
+    :copied(date) => [source.date_line(date)]
+    :needs_date(_) | :needs_delivery(_) => waiting_lines(side, source, calendar)
     :outside_calendar => [outside_text(calendar)]
   }
 }
 
-// For a side that lacks its method: it gives a limit, or would if the calendar were longer.
-fn supposes_a_method(side: Side) -> Bool {
-  [side.from_earliest, side.from_latest].any(each => each is some(:counted(_) | :outside_calendar))
-}
+// Says what the side is waiting for, and then shows how it got or lost each limit. A limit is said
+// to be the count's or its source's, since the deadline that's being shown may not keep to it.
+fn waiting_lines(side: Side, source: Source, calendar: Calendar) -> List<Text> {
+  (lacks_date, awaited) = (side.working is :needs_date(_), awaited_delivery(side))
+  var written = List<Text>()
+  if lacks_date { written.push(source.no_date_line()) }
+  if awaited is some(event) { written.push("waiting for the delivery method of {event}") }
+  for bound in Bound.all {
+    match side.working_for(bound) {
+      some(:counted(counting)) => {
+        start = if lacks_date {
+          "counted from a limit: {source.limit_clause(bound, counting.start)}"
+        } else {
+          source.date_line(counting.start)
+        }
 
-fn outside_text(calendar: Calendar) -> Text {
-  "OUTSIDE THE CALENDAR, which only covers {calendar.first} to {calendar.last}"
-}
-
-fn cut_off_line(kind: Str, calendar: Calendar) -> Text {
-  "{outside_text(calendar)}, so its \"{kind}\" is cut off"
-}
-
-// Each limit is said to be the count's, since the deadline that's being shown may not keep to it.
-fn missing_method_lines(side: Side, event: Str, source: Str, calendar: Calendar) -> List<Text> {
-  var written: List<Text> = ["waiting for the delivery method of {event}"]
-  for (working, kind) in [
-    (side.from_earliest, "no earlier than"),
-    (side.from_latest, "no later than"),
-  ] {
-    if working is some(:outside_calendar) { written.push(cut_off_line(kind, calendar)) }
-    some(:counted(counting)) = working else continue
-    method = counting.method() else continue
-    (start, end) = (day_text(counting.start), day_text(counting.end))
-    written.push("limit: this count is {kind} {end}, supposing {event} is by {method}")
-    written.push(
-      if side.working is :needs_date(_) {
-        "  counted from a limit: {source} is {kind} {start}"
-      } else {
-        "  {start}  {source}"
+        written.append(limit_count_lines(counting, bound, start, awaited))
       }
-    )
-
-    written.append(indented_steps(counting))
+      some(:copied(date)) => written.push("limit: {source.limit_clause(bound, date)}")
+      some(:outside_calendar) => written.push(cut_off_line(bound, calendar))
+      some(:needs_date(_) | :needs_delivery(_)) | none => {}
+    }
   }
 
   written
 }
 
-// The limit is said to be its source's, since the deadline that's being shown may not keep to it.
-fn limit_lines(
-  working: Working?,
-  source: Str,
-  verb: Str,
-  kind: Str,
-  calendar: Calendar,
-) -> List<Text> {
-  match working {
-    some(:counted(counting)) => [
-      "counted from a limit: {source} {verb} {kind} {day_text(counting.start)}",
-    ] + indented_steps(counting)
-    some(:copied(date)) => ["limit: {source} {verb} {kind} {day_text(date)}"]
-    some(:outside_calendar) => [cut_off_line(kind, calendar)]
-    some(:needs_date(_) | :needs_delivery(_)) | none => []
-  }
+// The event whose method the side is said to be waiting for. If it lacks its date as well, the
+// method is only worth naming where one is supposed for a limit, even a limit that's cut off.
+fn awaited_delivery(side: Side) -> Text? {
+  if side.working is :needs_delivery(event) { return event }
+  has_limit =
+    Bound.all.any(bound => side.working_for(bound) is some(:counted(_) | :outside_calendar))
+  if has_limit { side.missing_method } else { none }
 }
 
-fn indented_steps(counting: Counting) -> List<Text> {
-  counting.steps.flat_map(step => step_lines(step, counting.direction)).map(line => "  {line}")
+// `start` is the line that says what's counted from.
+fn limit_count_lines(
+  counting: Counting,
+  bound: Bound,
+  take start: Text,
+  awaited: Text?,
+) -> List<Text> {
+  var written: List<Text> = if awaited is some(event) and counting.method() is some(method) {
+    limit = limit_text(bound, counting.end)
+    ["limit: this count is {limit}, supposing {event} is by {method}", "  {start}"]
+  } else {
+    [start]
+  }
+
+  for step in counting.steps {
+    for line in step_lines(step, counting.direction) { written.push("  {line}") }
+  }
+
+  written
+}
+
+fn cut_off_line(bound: Bound, calendar: Calendar) -> Text {
+  "{outside_text(calendar)}, so its \"{bound_text(bound)}\" is cut off"
+}
+
+fn outside_text(calendar: Calendar) -> Text {
+  "OUTSIDE THE CALENDAR, which only covers {calendar.first} to {calendar.last}"
 }
 
 fn step_lines(step: Step, direction: Direction) -> List<Text> {
@@ -253,6 +261,13 @@ fn period_text(period: Period) -> Text {
     :court_days => period.amount.with_noun("court day", "court days")
     :months => period.amount.with_noun("month", "months")
   }
+}
+
+fn limit_text(bound: Bound, date: Date) -> Text { "{bound_text(bound)} {day_text(date)}" }
+
+table bound_text(bound: Bound) -> Str {
+  :earliest => "no earlier than"
+  :latest   => "no later than"
 }
 
 fn day_text(date: Date) -> Text { "{weekday_of(date).title[..3]} {date}" }

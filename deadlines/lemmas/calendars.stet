@@ -130,18 +130,18 @@ proof fn side_stays_if_longer(
   if before.from_earliest is some(one)
       and after.from_earliest is some(two)
       and starts.earliest is some(start) {
-    limit_stays_if_longer(:earlier, term, start, book, case, calendar, one, longer, two)
+    limit_stays_if_longer(:earliest, term, start, book, case, calendar, one, longer, two)
   }
 
   if before.from_latest is some(one)
       and after.from_latest is some(two)
       and starts.latest is some(start) {
-    limit_stays_if_longer(:later, term, start, book, case, calendar, one, longer, two)
+    limit_stays_if_longer(:latest, term, start, book, case, calendar, one, longer, two)
   }
 }
 
 proof fn limit_stays_if_longer(
-  which: Choice,
+  bound: Bound,
   term: Term,
   start: Date,
   book: Rulebook,
@@ -152,15 +152,15 @@ proof fn limit_stays_if_longer(
   after: Working,
 ) {
   require longer.extends(calendar) and before is not :outside_calendar
-  require before.explains_limit(which, term, calendar, book, case, start)
-  require after.explains_limit(which, term, longer, book, case, start)
+  require before.explains_limit(bound, term, calendar, book, case, start)
+  require after.explains_limit(bound, term, longer, book, case, start)
 
   claim before.date() == after.date()
 
   if case.missing_method(term) is none {
     working_stays_if_longer(term, start, book, case, calendar, before, longer, after)
   } else if term is :count(Count { period, direction, .. }) {
-    speed = speed_for(which, direction)
+    speed = speed_for(bound, direction)
     methods.count_by_stays(speed, book.deliveries, calendar, longer, start, period, direction)
   }
 }

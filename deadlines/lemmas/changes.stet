@@ -120,18 +120,18 @@ proof fn side_stays(
   if before.from_earliest is some(one)
       and after.from_earliest is some(two)
       and starts.earliest is some(start) {
-    limit_stays(:earlier, term, start, calendar, book, case, one, other, two)
+    limit_stays(:earliest, term, start, calendar, book, case, one, other, two)
   }
 
   if before.from_latest is some(one)
       and after.from_latest is some(two)
       and starts.latest is some(start) {
-    limit_stays(:later, term, start, calendar, book, case, one, other, two)
+    limit_stays(:latest, term, start, calendar, book, case, one, other, two)
   }
 }
 
 proof fn limit_stays(
-  which: Choice,
+  bound: Bound,
   term: Term,
   start: Date,
   calendar: Calendar,
@@ -142,8 +142,8 @@ proof fn limit_stays(
   after: Working,
 ) {
   require other.has_same_entries(case)
-  require before.explains_limit(which, term, calendar, book, case, start)
-  require after.explains_limit(which, term, calendar, book, other, start)
+  require before.explains_limit(bound, term, calendar, book, case, start)
+  require after.explains_limit(bound, term, calendar, book, other, start)
 
   claim before.date() == after.date()
 

@@ -266,20 +266,20 @@ proof fn side_is_kept(
   starts = starts_of_limits(term, case, source)
   if before.from_earliest is some(carried) and starts.earliest is some(from) {
     limit_is_kept(
-      :earlier, term, book, calendar, case, from, carried, longer, fuller, final.date,
+      :earliest, term, book, calendar, case, from, carried, longer, fuller, final.date,
       after.working,
     )
   }
 
   if before.from_latest is some(carried) and starts.latest is some(from) {
     limit_is_kept(
-      :later, term, book, calendar, case, from, carried, longer, fuller, final.date, after.working,
+      :latest, term, book, calendar, case, from, carried, longer, fuller, final.date, after.working,
     )
   }
 }
 
 proof fn limit_is_kept(
-  which: Choice,
+  bound: Bound,
   term: Term,
   book: Rulebook,
   calendar: Calendar,
@@ -292,13 +292,13 @@ proof fn limit_is_kept(
   after: Working,
 ) {
   require longer.extends(calendar) and fuller.extends(case) and fuller.fits(book)
-  require before.explains_limit(which, term, calendar, book, case, from)
+  require before.explains_limit(bound, term, calendar, book, case, from)
   require after.explains(term, longer, book, fuller, source)
 
   claim if before.date() is some(carried) and after.date() is some(final) {
-    source is some(start) and match which {
-      :earlier => if from <= start { carried <= final }
-      :later => if from >= start { carried >= final }
+    source is some(start) and match bound {
+      :earliest => if from <= start { carried <= final }
+      :latest => if from >= start { carried >= final }
     }
   }
 
@@ -312,7 +312,7 @@ proof fn limit_is_kept(
     (period, direction, delivery) = (count.period, count.direction, book.deliveries[method])
     prove methods.is_count(other, longer, period, direction, delivery)
     prove if before is :counted(one) {
-      speed_for(which, direction).is_limit(one.end, calendar, from, period, direction, delivery)
+      speed_for(bound, direction).is_limit(one.end, calendar, from, period, direction, delivery)
     }
   }
 }

@@ -95,7 +95,7 @@ proof fn side_is_in_order(
     } else if term is :count(Count { period, direction, .. })
         and one is :counted(early)
         and other is :counted(late) {
-      speed = speed_for(:earlier, direction)
+      speed = speed_for(:earliest, direction)
       prove calendar.extends(calendar) and late.start == last
       prove any _, delivery in book.deliveries {
         methods.is_count(late, calendar, period, direction, delivery)

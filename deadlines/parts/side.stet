@@ -45,6 +45,13 @@ pub fn Side.limits(self) -> Limits {
   Limits { earliest: @from_earliest?.date(), latest: @from_latest?.date() }
 }
 
+internal fn Side.working_for(self, bound: Bound) -> read Working? {
+  match bound {
+    :earliest => @from_earliest
+    :latest => @from_latest
+  }
+}
+
 fn Side.standing(self) -> Standing {
   if @working.date() is some(date) { Standing { date } } else { Standing { limits: @limits() } }
 }
@@ -77,9 +84,9 @@ fn side_for(term: Term, calendar: Calendar, book: Rulebook, case: Case, source: 
   Side {
     working,
     from_earliest: starts.earliest.map(
-      date => limit_for(:earlier, term, calendar, book, case, date)
+      date => limit_for(:earliest, term, calendar, book, case, date)
     ),
-    from_latest: starts.latest.map(date => limit_for(:later, term, calendar, book, case, date)),
+    from_latest: starts.latest.map(date => limit_for(:latest, term, calendar, book, case, date)),
     missing_method: case.missing_method(term),
   }
 }
@@ -101,10 +108,10 @@ spec fn Side.follows_term(
     and (@from_earliest is none) == (starts.earliest is none)
     and (@from_latest is none) == (starts.latest is none)
     and (if @from_earliest is some(working) and starts.earliest is some(start) {
-      working.explains_limit(:earlier, term, calendar, book, case, start)
+      working.explains_limit(:earliest, term, calendar, book, case, start)
     })
     and if @from_latest is some(working) and starts.latest is some(start) {
-      working.explains_limit(:later, term, calendar, book, case, start)
+      working.explains_limit(:latest, term, calendar, book, case, start)
     }
 }
 
@@ -173,9 +180,9 @@ spec fn Working.explains(
   }
 }
 
-// Works a term out from `start`, for the earlier or the later of its limits.
+// Works a term out from `start`, for one of its limits.
 fn limit_for(
-  which: Choice,
+  bound: Bound,
   term: Term,
   calendar: Calendar,
   book: Rulebook,
@@ -184,30 +191,30 @@ fn limit_for(
 ) -> Working {
   proved require case.fits(book)
 
-  claim result.explains_limit(which, term, calendar, book, case, start)
+  claim result.explains_limit(bound, term, calendar, book, case, start)
 
   working = work_out(term, calendar, book, case, start)
   if working is not :needs_delivery(_) or book.deliveries.is_empty() { return working }
   :count(Count { period, direction, .. }) = term else return working
-  speed = speed_for(which, direction)
+  speed = speed_for(bound, direction)
   :counted(
     methods.count_by(speed, book.deliveries, calendar, start, period, direction)
       else return :outside_calendar
   )
 }
 
-table speed_for(which: Choice, direction: Direction) -> Speed {
-  :earlier | :forward  => :quickest
-  :later   | :forward  => :slowest
-  :earlier | :backward => :slowest
-  :later   | :backward => :quickest
+table speed_for(bound: Bound, direction: Direction) -> Speed {
+  :earliest | :forward  => :quickest
+  :latest   | :forward  => :slowest
+  :earliest | :backward => :slowest
+  :latest   | :backward => :quickest
 }
 
 // A method is supposed just if the case gives none. `count_by` claims what it finds, and if the
 // firm has a method, it only finds nothing when the calendar is too short.
 spec fn Working.explains_limit(
   self,
-  which: Choice,
+  bound: Bound,
   term: Term,
   calendar: Calendar,
   book: Rulebook,
@@ -217,7 +224,7 @@ spec fn Working.explains_limit(
   opaque
   (:count(count), some(event)) =
     (term, case.missing_method(term)) else return @explains(term, calendar, book, case, start)
-  speed = speed_for(which, count.direction)
+  speed = speed_for(bound, count.direction)
   match methods.count_by(speed, book.deliveries, calendar, start, count.period, count.direction) {
     some(found) => self is :counted(counting) and counting == found
     none if book.deliveries.is_empty() => self is :needs_delivery(name) and name == event
