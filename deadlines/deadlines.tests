@@ -92,6 +92,22 @@ test "a caller reads which limit is cut off, and the schedule needs attention" {
   expect schedule.needs_attention()
 }
 
+test "a firm with no methods has none to suppose, and no limit is cut off" {
+  answer = Rule { name: "answer", formula: :single(days(10, :forward, "served", "served")) }
+  rules = Rulebook.new(Draft { events: ["served"], rules: [answer] })
+  schedule = derive(court(), rules, case_of([("served", "2027-02-01")], method: none))
+  waiting = Working.needs_delivery("served")
+  expect schedule.deadlines[0].sides == [
+    Side {
+      working: waiting,
+      from_earliest: waiting,
+      from_latest: waiting,
+      missing_method: "served",
+    },
+  ]
+  expect schedule.limits["answer"] == Limits {} and not schedule.needs_attention()
+}
+
 test "next year's holidays aren't guessed" {
   schedule = derive(court(), book(), case_of([("served", "2027-12-20")]))
   expect schedule.workings("answer") == [:outside_calendar]

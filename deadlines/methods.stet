@@ -10,8 +10,11 @@ import ./step { Direction, Move, Period, advance, distance, is_roll, open_days, 
 // The quickest count ends nearest to its start, whichever way it goes.
 pub type Speed = quickest | slowest
 
+// What trying a firm's methods found. With `outside_calendar`, the calendar is too short to tell.
+pub type Found = counted(Counting) | no_methods | outside_calendar
+
 // Every method is tried, since weekends, holidays and rolling decide which is the quickest from
-// this start. Returns none if there are no methods, or the calendar is too short to tell.
+// this start.
 pub fn count_by(
   speed: Speed,
   deliveries: Map<Text, Delivery>,
@@ -19,14 +22,16 @@ pub fn count_by(
   start: Date,
   period: Period,
   direction: Direction,
-) -> Counting? {
+) -> Found {
+  claim (result is :no_methods) == deliveries.is_empty()
+
   // It's a right count by one of the methods, so it's no looser than it has to be.
-  claim if result is some(limit) {
+  claim if result is :counted(limit) {
     any _, delivery in deliveries { limit.is_right(calendar, start, period, direction, delivery) }
   }
 
   // No method passes it, even one that can't be counted until the calendar is longer.
-  claim if result is some(limit) {
+  claim if result is :counted(limit) {
     every _, delivery in deliveries {
       speed.is_limit(limit.end, calendar, start, period, direction, delivery)
     }
@@ -37,14 +42,14 @@ pub fn count_by(
   claim if any _, delivery in deliveries {
     can_count(calendar, start, period, direction, delivery)
   } {
-    result is not none or any _, delivery in deliveries {
+    result is :counted(_) or any _, delivery in deliveries {
       not can_count(calendar, start, period, direction, delivery)
         and (speed is :slowest or days_short(calendar, start, direction) > 0)
     }
   }
 
   // Where there's a count, it's left out just if a method that can't be counted might pass it.
-  claim if result is some(limit) {
+  claim if result is :counted(limit) {
     every _, delivery in deliveries {
       can_count(calendar, start, period, direction, delivery)
         or speed.cannot_pass(limit.end, calendar, start, period, direction, delivery)
@@ -53,7 +58,7 @@ pub fn count_by(
 
   claim every _, used in deliveries {
     every known: Counting {
-      if result is none and known.is_right(calendar, start, period, direction, used) {
+      if result is not :counted(_) and known.is_right(calendar, start, period, direction, used) {
         any _, delivery in deliveries {
           not can_count(calendar, start, period, direction, delivery)
             and speed.might_pass(known.end, calendar, start, period, direction, delivery)
@@ -62,6 +67,7 @@ pub fn count_by(
     }
   }
 
+  if deliveries.is_empty() { return :no_methods }
   var best: Counting? = none, uncounted = List<Delivery>()
   for _, delivery in deliveries {
     invariant every method, tried in deliveries {
@@ -97,7 +103,7 @@ pub fn count_by(
     }
   }
 
-  limit = try best
+  limit = best else return :outside_calendar
   for at, delivery in uncounted {
     invariant every done in 0..at {
       speed.is_limit(limit.end, calendar, start, period, direction, uncounted[done])
@@ -109,11 +115,11 @@ pub fn count_by(
 
     reach = speed.reach(calendar, start, period, direction, delivery)
     proof quickest_runs_off(calendar, start, period, direction, delivery)
-    if speed.may_pass(reach, limit.end, direction) { return none }
+    if speed.may_pass(reach, limit.end, direction) { return :outside_calendar }
     proof reach_gives_a_limit(speed, limit.end, calendar, start, period, direction, delivery)
   }
 
-  limit
+  :counted(limit)
 }
 
 fn Speed.may_pass(self, reach: Date?, limit: Date, direction: Direction) -> Bool {

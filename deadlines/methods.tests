@@ -17,8 +17,9 @@ fn ends(firm: [Delivery], start: Str, direction: Direction = :forward) -> Text {
   Speed.all
     .map(speed => {
       match count_by(speed, deliveries, court(), date(start), period, direction) {
-        some(counting) => "{counting.end} by {counting.method() else "no method"}"
-        none => "none"
+        :counted(counting) => "{counting.end} by {counting.method() else "no method"}"
+        :no_methods => "no methods"
+        :outside_calendar => "none"
       }
     })
     .join(", ")
@@ -43,7 +44,7 @@ test "of methods that tie, the first is given" {
 
 test "a firm's only method is both, and a firm with none has neither" {
   expect ends([mail], "2027-02-26") == "2027-03-11 by mail, 2027-03-11 by mail"
-  expect ends([], "2027-02-26") == "none, none"
+  expect ends([], "2027-02-26") == "no methods, no methods"
 }
 
 test "there's neither if every method leaves the calendar" {

@@ -14,13 +14,13 @@ pub proof fn count_by_stays(
 ) {
   require longer.extends(calendar)
 
-  claim if count_by(speed, deliveries, calendar, start, period, direction) is some(limit) {
+  claim if count_by(speed, deliveries, calendar, start, period, direction) returns :counted(limit) {
     if count_by(speed, deliveries, longer, start, period, direction) returns later {
-      later is some(same) and same.end == limit.end
+      later is :counted(same) and same.end == limit.end
     }
   }
 
-  if count_by(speed, deliveries, calendar, start, period, direction) is some(limit)
+  if count_by(speed, deliveries, calendar, start, period, direction) returns :counted(limit)
       and count_by(speed, deliveries, longer, start, period, direction) returns later {
     prove calendar.first <= limit.end <= calendar.last
     prove every _, delivery in deliveries {
@@ -36,8 +36,8 @@ pub proof fn count_by_stays(
       limit.is_right(longer, start, period, direction, delivery)
     }
 
-    prove later is not none
-    if later is some(same) {
+    prove later is :counted(_)
+    if later is :counted(same) {
       prove longer.extends(longer)
       prove every _, delivery in deliveries {
         if same.is_right(longer, start, period, direction, delivery) {

@@ -1,5 +1,5 @@
-// Works out one term of a rule, from a date or from limits. Each function is followed by the spec
-// function that says what it must do.
+// Works out one term of a rule, from a date or from limits. The spec functions stand below the code
+// that they judge, and are written apart from it so that one slip can't change both.
 
 part of deadlines
 
@@ -28,7 +28,9 @@ pub fn Working.date(self) -> Date? {
 //
 // If the term is waiting for the delivery method of an event, `missing_method` names that event.
 // `from_earliest` and `from_latest` then suppose the methods that end earliest and latest, which
-// `Counting.method` names, and both start from the source's date if it has one.
+// `Counting.method` names, and both start from the source's date if it has one. A firm with no
+// methods has none to suppose, so they're `needs_delivery` in place of a count, and aren't cut off.
+// Either is none if there's no date or limit for it to start from.
 pub data Side {
   working: Working,
   from_earliest: Working? = none,
@@ -74,20 +76,14 @@ fn side_for(term: Term, calendar: Calendar, book: Rulebook, case: Case, source: 
 
   claim result.follows_term(term, calendar, book, case, source)
 
-  working = work_out(term, calendar, book, case, source.date)
-  starts = if working is :needs_delivery(_) {
-    Limits { earliest: source.date, latest: source.date }
-  } else {
-    source.limits
+  if case.missing_method(term) is some(event) and term is :count(count) {
+    return side_without_method(count, event, calendar, book, source)
   }
 
   Side {
-    working,
-    from_earliest: starts.earliest.map(
-      date => limit_for(:earliest, term, calendar, book, case, date)
-    ),
-    from_latest: starts.latest.map(date => limit_for(:latest, term, calendar, book, case, date)),
-    missing_method: case.missing_method(term),
+    working: work_out(term, calendar, book, case, source.date),
+    from_earliest: source.limits.earliest.map(date => work_out(term, calendar, book, case, date)),
+    from_latest: source.limits.latest.map(date => work_out(term, calendar, book, case, date)),
   }
 }
 
@@ -120,9 +116,24 @@ spec fn starts_of_limits(term: Term, case: Case, source: Standing) -> Limits {
   Limits { earliest: source.date, latest: source.date }
 }
 
+// A method is supposed just if the case gives none.
+spec fn Working.explains_limit(
+  self,
+  bound: Bound,
+  term: Term,
+  calendar: Calendar,
+  book: Rulebook,
+  case: Case,
+  start: Date,
+) -> Bool {
+  (:count(count), some(event)) =
+    (term, case.missing_method(term)) else return @explains(term, calendar, book, case, start)
+  @supposes_method(bound, count, event, calendar, book, start)
+}
+
 // `source` is the date of what the term depends on, or one of its limits.
 fn work_out(term: Term, calendar: Calendar, book: Rulebook, case: Case, source: Date?) -> Working {
-  proved require case.fits(book)
+  proved require case.fits(book) and case.missing_method(term) is none
 
   claim result.explains(term, calendar, book, case, source)
 
@@ -130,11 +141,7 @@ fn work_out(term: Term, calendar: Calendar, book: Rulebook, case: Case, source: 
   :count(count) = term else return :copied(start)
 
   var delivery: Delivery? = none
-  if count.delivery_of is some(event) {
-    method = case.methods.get(event) else return :needs_delivery(event)
-    delivery = book.deliveries[method]
-  }
-
+  if count.delivery_of is some(event) { delivery = book.deliveries[case.methods[event]] }
   :counted(
     counting.count(calendar, start, count.period, count.direction, delivery)
       else return :outside_calendar
@@ -180,27 +187,72 @@ spec fn Working.explains(
   }
 }
 
-// Works a term out from `start`, for one of its limits.
-fn limit_for(
-  bound: Bound,
-  term: Term,
+// The count is waiting for the delivery method of `event`, so at most it has limits.
+fn side_without_method(
+  count: Count,
+  take event: Text,
   calendar: Calendar,
   book: Rulebook,
-  case: Case,
+  source: Standing,
+) -> Side {
+  (working, starts): (Working, Limits) = match source.date {
+    some(date) => (:needs_delivery(event), Limits { earliest: date, latest: date })
+    none => (:needs_date(count.from), source.limits)
+  }
+
+  Side {
+    working,
+    from_earliest: starts.earliest.map(
+      date => suppose_method(:earliest, count, event, calendar, book, date)
+    ),
+    from_latest: starts.latest.map(
+      date => suppose_method(:latest, count, event, calendar, book, date)
+    ),
+    missing_method: event,
+  }
+}
+
+// Counts from `start` by whichever of the firm's methods gives this limit.
+fn suppose_method(
+  bound: Bound,
+  count: Count,
+  event: Text,
+  calendar: Calendar,
+  book: Rulebook,
   start: Date,
 ) -> Working {
-  proved require case.fits(book)
+  claim result.supposes_method(bound, count, event, calendar, book, start)
 
-  claim result.explains_limit(bound, term, calendar, book, case, start)
+  speed = speed_for(bound, count.direction)
+  found = methods.count_by(speed, book.deliveries, calendar, start, count.period, count.direction)
+  match take found {
+    :counted(counting) => :counted(counting)
+    :no_methods => :needs_delivery(event)
+    :outside_calendar => :outside_calendar
+  }
+}
 
-  working = work_out(term, calendar, book, case, start)
-  if working is not :needs_delivery(_) or book.deliveries.is_empty() { return working }
-  :count(Count { period, direction, .. }) = term else return working
-  speed = speed_for(bound, direction)
-  :counted(
-    methods.count_by(speed, book.deliveries, calendar, start, period, direction)
-      else return :outside_calendar
-  )
+// It's what `count_by` finds, and that function claims what this is.
+spec fn Working.supposes_method(
+  self,
+  bound: Bound,
+  count: Count,
+  event: Text,
+  calendar: Calendar,
+  book: Rulebook,
+  start: Date,
+) -> Bool {
+  opaque
+  (speed, period, direction) = (speed_for(bound, count.direction), count.period, count.direction)
+
+  // The prover doesn't suppose that a spec function's calls return, as this one could run out of
+  // memory. Without `returns _`, the lemmas couldn't use the claims of `count_by`.
+  methods.count_by(speed, book.deliveries, calendar, start, period, direction) returns _
+    and match methods.count_by(speed, book.deliveries, calendar, start, period, direction) {
+      :counted(counted) => self is :counted(counting) and counting == counted
+      :no_methods => self is :needs_delivery(name) and name == event
+      :outside_calendar => self is :outside_calendar
+    }
 }
 
 table speed_for(bound: Bound, direction: Direction) -> Speed {
@@ -208,29 +260,4 @@ table speed_for(bound: Bound, direction: Direction) -> Speed {
   :latest   | :forward  => :slowest
   :earliest | :backward => :slowest
   :latest   | :backward => :quickest
-}
-
-// A method is supposed just if the case gives none. `count_by` claims what it finds, and if the
-// firm has a method, it only finds nothing when the calendar is too short.
-spec fn Working.explains_limit(
-  self,
-  bound: Bound,
-  term: Term,
-  calendar: Calendar,
-  book: Rulebook,
-  case: Case,
-  start: Date,
-) -> Bool {
-  opaque
-  (:count(count), some(event)) =
-    (term, case.missing_method(term)) else return @explains(term, calendar, book, case, start)
-  speed = speed_for(bound, count.direction)
-  match methods.count_by(speed, book.deliveries, calendar, start, count.period, count.direction) {
-    some(found) => self is :counted(counting) and counting == found
-    none if book.deliveries.is_empty() => self is :needs_delivery(name) and name == event
-    none => self is :outside_calendar
-      and methods.count_by(
-        speed, book.deliveries, calendar, start, count.period, count.direction,
-      ) returns _
-  }
 }
