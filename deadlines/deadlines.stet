@@ -117,18 +117,22 @@ pub fn derive(calendar: Calendar, book: Rulebook, case: Case) -> Schedule
     by_rules_alone = apply_rules(calendar, book, case.without_changes()).dates
   }
 
-  var schedule = apply_rules(calendar, book, case)
-  by_rules_alone.retain((name, date) => schedule.dates.get(name) != date)
-  schedule.by_rules_alone = by_rules_alone
-  schedule.conflicts = find_conflicts(book, schedule.dates, schedule.limits)
-  schedule
+  Derived { deadlines, dates, limits } = take apply_rules(calendar, book, case)
+  by_rules_alone.retain((name, date) => dates.get(name) != date)
+  conflicts = find_conflicts(book, dates, limits)
+  Schedule { deadlines, dates, limits, conflicts, by_rules_alone }
 }
 
-// Works out just the schedule's deadlines, dates and limits.
-fn apply_rules(calendar: Calendar, book: Rulebook, case: Case) -> Schedule {
+// What the rules and the changes give, before any order is checked. The fields are as in
+// `Schedule`.
+data Derived { deadlines: List<Deadline>, dates: Map<Text, Date>, limits: Map<Text, Limits> }
+
+fn apply_rules(calendar: Calendar, book: Rulebook, case: Case) -> Derived {
   proved require case.fits(book) and case.has_valid_changes(calendar, book)
 
-  claim result.is_derived(calendar, book, case) and result.names_only_those_in(book)
+  claim are_derived(result.deadlines, result.dates, result.limits, calendar, book, case)
+  claim every name, _ in result.dates { book.events.has(name) or book.positions.has(name) }
+  claim every name, _ in result.limits { book.positions.has(name) }
   claim every deadline in result.deadlines { deadline.is_sound(calendar) }
 
   var dates = case.dates, limits = Map<Text, Limits>(), deadlines = List<Deadline>()
@@ -183,5 +187,27 @@ fn apply_rules(calendar: Calendar, book: Rulebook, case: Case) -> Schedule {
     deadlines.push(deadline)
   }
 
-  Schedule { deadlines, dates, limits, conflicts: [] }
+  Derived { deadlines, dates, limits }
+}
+
+// There's a deadline for each rule, which follows from the final dates and limits, and is among
+// them.
+spec fn are_derived(
+  deadlines: [Deadline],
+  dates: Map<Text, Date>,
+  limits: Map<Text, Limits>,
+  calendar: Calendar,
+  book: Rulebook,
+  case: Case,
+) -> Bool {
+  deadlines.size == book.rules.size
+    and (every event in book.events { dates.get(event) == case.dates.get(event) })
+    and (every event in book.events { not limits.has(event) })
+    and every at, deadline in deadlines {
+      deadline.rule == book.rules[at]
+        and dates.get(deadline.rule.name) == deadline.date
+        and limits_of(deadline.rule.name, limits) == deadline.limits()
+        and deadline.follows_rule(calendar, book, case, dates, limits)
+        and deadline.follows_changes(calendar, book, case)
+    }
 }

@@ -38,6 +38,11 @@ test "a holiday's second day is closed by a line of its own" {
   expect_lines(run(firm, served_in_november, calendar), ["answer: Mon 2027-11-29"])
 }
 
+test "a holiday outside the calendar is the calendar file's fault" {
+  expect run(firm, served_in_march, calendar: year + "holiday 2072-04-01 Furlough day")
+    == refused("calendar: Furlough day is on 2072-04-01, outside 2027-01-01 to 2027-12-31")
+}
+
 test "an event on a closed day is counted from as it is, and isn't flagged" {
   result = run(firm, "hearing 2027-06-06")
   expect result.exit_code == 0 and result.stdout.starts_with("""

@@ -2,10 +2,11 @@
 //
 // Prints a case's deadlines, each with its counting.
 import cli
-import deadlines
+import deadlines { CaseError }
 import io
 import printf
 import system
+import deadlines/calendar { StrayHoliday }
 import deadlines/parse
 import deadlines/report
 import deadlines/rulebook { Rulebook }
@@ -42,7 +43,15 @@ fn run(options: Options) -> Outcome {
   draft = parse.read_rules(rules_text) catch e { fail refusal(options.rules, "{e}") }
   book = Rulebook.new(draft) catch e { fail refusal(options.rules, "{e}") }
   case = parse.read_case(case_text) catch e { fail refusal(options.case, "{e}") }
-  schedule = deadlines.derive(calendar, book, case) catch e { fail refusal(options.case, "{e}") }
+  schedule = deadlines.derive(calendar, book, case) catch e {
+    at_fault = match e {
+      CaseError(_) => options.case
+      StrayHoliday(_) => options.calendar
+    }
+
+    fail refusal(at_fault, "{e}")
+  }
+
   Outcome { lines: report.lines(schedule, calendar), needs_attention: schedule.needs_attention() }
 }
 

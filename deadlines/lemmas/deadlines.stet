@@ -24,16 +24,7 @@ proof fn still_follows(
 
 // What `derive` claims of its deadlines.
 spec fn Schedule.is_derived(self, calendar: Calendar, book: Rulebook, case: Case) -> Bool {
-  @deadlines.size == book.rules.size
-    and (every event in book.events { @dates.get(event) == case.dates.get(event) })
-    and (every event in book.events { not @limits.has(event) })
-    and every at, deadline in @deadlines {
-      deadline.rule == book.rules[at]
-        and @dates.get(deadline.rule.name) == deadline.date
-        and limits_of(deadline.rule.name, @limits) == deadline.limits()
-        and deadline.follows_rule(calendar, book, case, @dates, @limits)
-        and deadline.follows_changes(calendar, book, case)
-    }
+  are_derived(@deadlines, @dates, @limits, calendar, book, case)
 }
 
 // How the deadline stood after the first `done` of its changes.

@@ -72,11 +72,9 @@ fn apply(
     ]
   }
 
-  var deadline = Deadline { rule, date: none, sides }
-  (changes, date) = apply_changes(rule.name, deadline.standing_by_rule(), calendar, book, case)
-  deadline.changes = changes
-  deadline.date = date
-  deadline
+  by_rule = standing_from(rule.formula, sides)
+  (changes, date) = apply_changes(rule.name, by_rule, calendar, book, case)
+  Deadline { rule, date, sides, changes }
 }
 
 pub spec fn Deadline.follows_rule(
@@ -102,28 +100,31 @@ pub spec fn Deadline.follows_changes(self, calendar: Calendar, book: Rulebook, c
 }
 
 // How the deadline stood before its own changes.
-fn Deadline.standing_by_rule(self) -> Standing {
+fn Deadline.standing_by_rule(self) -> Standing { standing_from(@rule.formula, @sides) }
+
+// The date or the limits that a rule's sides give.
+fn standing_from(formula: Formula, sides: [Side]) -> Standing {
+  proved require sides.size == if formula is :single(_) { 1 } else { 2 }
+
   claim if result.date is not none { result.limits == Limits { earliest: none, latest: none } }
-  claim if @rule.formula is :single(_) { result.date == @sides[0].working.date() }
-  claim if @rule.formula is :choice(choice, _, _) {
-    is_chosen(result.date, choice, @sides[0].working.date(), @sides[1].working.date())
+  claim if formula is :single(_) { result.date == sides[0].working.date() }
+  claim if formula is :choice(choice, _, _) {
+    is_chosen(result.date, choice, sides[0].working.date(), sides[1].working.date())
   }
 
   // A looser limit would be kept too, but would suggest that there's more time than there is.
-  claim if result.date is none and @rule.formula is :single(_) {
-    result.limits == @sides[0].limits()
+  claim if result.date is none and formula is :single(_) { result.limits == sides[0].limits() }
+
+  claim if result.date is none and formula is :choice(choice, _, _) {
+    are_chosen(result.limits, choice, sides[0].limits(), sides[1].limits())
   }
 
-  claim if result.date is none and @rule.formula is :choice(choice, _, _) {
-    are_chosen(result.limits, choice, @sides[0].limits(), @sides[1].limits())
-  }
-
-  :choice(choice, _, _) = @rule.formula else return @sides[0].standing()
-  if choose(choice, @sides[0].working.date(), @sides[1].working.date()) is some(date) {
+  :choice(choice, _, _) = formula else return sides[0].standing()
+  if choose(choice, sides[0].working.date(), sides[1].working.date()) is some(date) {
     return Standing { date }
   }
 
-  (first, second) = (@sides[0].limits(), @sides[1].limits())
+  (first, second) = (sides[0].limits(), sides[1].limits())
   earliest = choose(choice, first.earliest, second.earliest)
   latest = choose(choice, first.latest, second.latest)
   Standing {

@@ -39,7 +39,7 @@ pub data Side {
 }
 
 pub fn Side.limits(self) -> Limits {
-  // The claims of `Deadline.standing_by_rule` rely on this function, so it has its own.
+  // The claims of `standing_from` rely on this function, so it has its own.
   claim result.earliest == (@working.date() else @from_earliest?.date())
   claim result.latest == (@working.date() else @from_latest?.date())
 
