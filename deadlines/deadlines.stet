@@ -7,7 +7,7 @@ must not panic
 must terminate
 
 part parts/case, parts/side, parts/outcome, parts/deadline, parts/schedule, parts/guarantees
-part lemmas/deadlines, lemmas/changes, lemmas/extensions, lemmas/calendars, lemmas/limits
+part lemmas/deadlines, lemmas/schedule_stays, lemmas/extensions, lemmas/limits
 
 import time { Date }
 import ./calendar { Calendar, StrayHoliday }

@@ -48,7 +48,7 @@ pub proof fn calendar_is_long_enough(
   if derive(calendar, book, case) returns now and not now.needs_attention() {
     prove case.has_valid_changes(longer, book)
     if derive(longer, book, case) returns later {
-      all_stay_if_longer(book.rules.size, book, case, calendar, now, longer, later)
+      unaffected_stay(book.rules.size, Set(), book, calendar, case, now, longer, case, later)
       prove every name: Text { now.agrees_on(later, name) }
       if later.conflicts.first() is some(conflict) { conflict_stays(conflict, book, now, later) }
     }
@@ -86,7 +86,7 @@ pub proof fn changes_move_nothing_else(
   }
 
   if derive(calendar, book, case) returns now and derive(calendar, book, other) returns later {
-    others_stay(book.rules.size, affected, calendar, book, case, now, other, later)
+    unaffected_stay(book.rules.size, affected, book, calendar, case, now, calendar, other, later)
   }
 }
 
