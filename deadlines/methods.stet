@@ -1,6 +1,6 @@
 // Counts by the quickest or the slowest of a firm's delivery methods.
 
-part lemmas/methods, lemmas/reach
+part lemmas/no_method_passes, lemmas/count_by_stays
 
 import time { Date }
 import ./calendar { Calendar }

@@ -1,4 +1,6 @@
-// Lemmas that compare a count's reach with the same count in a longer calendar.
+// Lemmas for the claims of `count_by` itself, chiefly that no method passes the limit that it
+// finds. A method that can't be counted yet is shown to keep to its `reach`, whatever days are
+// added.
 
 part of methods
 

@@ -1,4 +1,5 @@
-// Lemmas that compare a count's reach with its reach in a longer calendar.
+// The proof that a second call of `count_by`, in a longer calendar, finds the same limit. It shows
+// that a method's `reach` only narrows, so one that couldn't pass the limit still can't.
 
 part of methods
 
