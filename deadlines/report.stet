@@ -71,11 +71,8 @@ fn conflict_line(conflict: Conflict) -> Text {
 
 // `bound` says which limit the date is, if it's one.
 fn dated_text(dated: Dated, bound: Bound) -> Text {
-  if dated.is_limit {
-    return "{dated.name} (limit: {limit_text(bound, dated.date)})"
-  }
-
-  "{dated.name} ({day_text(dated.date)})"
+  mark = if dated.is_limit { "limit: {bound_text(bound)} " } else { "" }
+  "{dated.name} ({mark}{day_text(dated.date)})"
 }
 
 fn deadline_lines(deadline: Deadline, by_rules_alone: Date?, calendar: Calendar) -> List<Text> {
@@ -113,11 +110,12 @@ fn verdict(deadline: Deadline) -> Text {
   if deadline.date is some(date) { return day_text(date) }
   if deadline.is_vacated() { return "vacated" }
   limits = deadline.limits()
+  (not_before, not_after) = (bound_text(:earliest), bound_text(:latest))
   match (limits.earliest, limits.latest) {
     (some(earliest), some(latest)) =>
-      "unknown, but {limit_text(:earliest, earliest)} and {limit_text(:latest, latest)}"
-    (some(earliest), none) => "unknown, but {limit_text(:earliest, earliest)}"
-    (none, some(latest)) => "unknown, but {limit_text(:latest, latest)}"
+      "unknown, but {not_before} {day_text(earliest)} and {not_after} {day_text(latest)}"
+    (some(earliest), none) => "unknown, but {not_before} {day_text(earliest)}"
+    (none, some(latest)) => "unknown, but {not_after} {day_text(latest)}"
     (none, none) => "unknown"
   }
 }
@@ -152,8 +150,8 @@ fn Source.no_date_line(self) -> Text {
   if @is_past { "no date to extend" } else { "waiting for the date of {@name}" }
 }
 
-fn Source.limit_clause(self, bound: Bound, date: Date) -> Text {
-  "{@name} {if @is_past { "was" } else { "is" }} {limit_text(bound, date)}"
+fn Source.verb(self) -> Str {
+  if @is_past { "was" } else { "is" }
 }
 
 fn side_lines(side: Side, source: Source, calendar: Calendar) -> List<Text> {
@@ -172,22 +170,17 @@ fn side_lines(side: Side, source: Source, calendar: Calendar) -> List<Text> {
 // Says what the side is waiting for, and then shows how it got or lost each limit. A limit is said
 // to be the count's or its source's, since the deadline that's being shown may not keep to it.
 fn waiting_lines(side: Side, source: Source, calendar: Calendar) -> List<Text> {
-  (lacks_date, awaited) = (side.working is :needs_date(_), awaited_delivery(side))
   var written = List<Text>()
-  if lacks_date { written.push(source.no_date_line()) }
-  if awaited is some(event) { written.push("waiting for the delivery method of {event}") }
+  if side.working is :needs_date(_) { written.push(source.no_date_line()) }
+  if awaited_delivery(side) is some(event) {
+    written.push("waiting for the delivery method of {event}")
+  }
+
   for bound in Bound.all {
     match side.working_for(bound) {
-      some(:counted(counting)) => {
-        start = if lacks_date {
-          "counted from a limit: {source.limit_clause(bound, counting.start)}"
-        } else {
-          source.date_line(counting.start)
-        }
-
-        written.append(limit_count_lines(counting, bound, start, awaited))
-      }
-      some(:copied(date)) => written.push("limit: {source.limit_clause(bound, date)}")
+      some(:counted(counting)) => add_limit_count(edit written, counting, bound, side, source)
+      some(:copied(date)) =>
+        written.push("limit: {source.name} {source.verb()} {bound_text(bound)} {day_text(date)}")
       some(:outside_calendar) => written.push(cut_off_line(bound, calendar))
       some(:needs_date(_) | :needs_delivery(_)) | none => {}
     }
@@ -198,32 +191,38 @@ fn waiting_lines(side: Side, source: Source, calendar: Calendar) -> List<Text> {
 
 // The event whose method the side is said to be waiting for. If it lacks its date as well, the
 // method is only worth naming where one is supposed for a limit, even a limit that's cut off.
-fn awaited_delivery(side: Side) -> Text? {
+fn awaited_delivery(side: Side) -> Str? {
   if side.working is :needs_delivery(event) { return event }
   has_limit =
     Bound.all.any(bound => side.working_for(bound) is some(:counted(_) | :outside_calendar))
   if has_limit { side.missing_method } else { none }
 }
 
-// `start` is the line that says what's counted from.
-fn limit_count_lines(
+// Shows the count that gave one of the side's limits, under any method that it supposes.
+fn add_limit_count(
+  edit written: List<Text>,
   counting: Counting,
   bound: Bound,
-  take start: Text,
-  awaited: Text?,
-) -> List<Text> {
-  var written: List<Text> = if awaited is some(event) and counting.method() is some(method) {
-    limit = limit_text(bound, counting.end)
-    ["limit: this count is {limit}, supposing {event} is by {method}", "  {start}"]
+  side: Side,
+  source: Source,
+) {
+  var indent: Str = ""
+  if awaited_delivery(side) is some(event) and counting.method() is some(method) {
+    end = day_text(counting.end)
+    written.push("limit: this count is {bound_text(bound)} {end}, supposing {event} is by {method}")
+    indent = "  "
+  }
+
+  if side.working is :needs_date(_) {
+    (verb, start) = (source.verb(), day_text(counting.start))
+    written.push("{indent}counted from a limit: {source.name} {verb} {bound_text(bound)} {start}")
   } else {
-    [start]
+    written.push("{indent}{source.date_line(counting.start)}")
   }
 
   for step in counting.steps {
     for line in step_lines(step, counting.direction) { written.push("  {line}") }
   }
-
-  written
 }
 
 fn cut_off_line(bound: Bound, calendar: Calendar) -> Text {
@@ -262,8 +261,6 @@ fn period_text(period: Period) -> Text {
     :months => period.amount.with_noun("month", "months")
   }
 }
-
-fn limit_text(bound: Bound, date: Date) -> Text { "{bound_text(bound)} {day_text(date)}" }
 
 table bound_text(bound: Bound) -> Str {
   :earliest => "no earlier than"
