@@ -1,7 +1,7 @@
 // Lemmas that show a deadline to have the same date or limits in two schedules. The later one may
 // have a longer calendar, and its case may have other changes. A longer calendar can only matter to
-// a count that left the first one, so each lemma asks that none did, unless it's no longer after
-// all.
+// a count that left the first one, so each lemma asks that none did, or else that each calendar
+// extends the other, and they cover the same days.
 
 part of deadlines
 
